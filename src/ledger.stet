@@ -1,0 +1,111 @@
+// What has happened to every job. Jobs run in the order that they were queued, so the ledger is a
+// list of jobs, and a list of endings for the first of them.
+import bytes { Bytes }
+import ./history { History }
+import ./jobs { Job }
+import ./policy { Reason }
+
+pub type Outcome = completed | failed(Text) | uncertain(Text)
+
+// The worker's memory around one job. `after` is none if the worker didn't outlast the job.
+pub data Usage { before: Size, peak: Size, after: Size? } where before <= peak
+
+// `usage` is none if the job wasn't run, or couldn't be measured.
+pub data Ending { outcome: Outcome, usage: Usage? = none, is_over_limit: Bool = false }
+
+pub data Restart { reason: Reason, detail: Text, before_job: Text }
+
+pub type Event =
+  | queued(jobs: List<Job>)
+  | worker_started(restart: Restart?)  // none for the first worker of a run
+  | handed_over(id: Text)
+  | ended(id: Text, ending: Ending)
+
+pub Event is Bytes { is_saved = true }
+
+pub type Ledger {
+  pub readonly jobs: List<Job>,
+  pub readonly endings: List<Ending>,
+  // Whether the first job with no ending may have reached a worker.
+  pub readonly is_handed_over: Bool,
+  pub readonly workers: Int,
+  pub readonly restarts: List<Restart>,
+  pub readonly history: History,
+  positions: Map<Text, Size>,
+}
+  claim @endings.size + (if @is_handed_over { 1 } else { 0 }) <= @jobs.size
+  // Each id has one position, so no two jobs have the same id.
+  claim every at, job in @jobs { @positions.get(job.id) == at }
+  claim every _, at in @positions { at < @jobs.size }
+
+pub fn Ledger.new() -> Ledger {
+  Ledger {
+    jobs: [],
+    endings: [],
+    is_handed_over: false,
+    workers: 0,
+    restarts: [],
+    history: History.new(),
+    positions: Map(),
+  }
+}
+
+// Returns the first job that hasn't ended.
+pub fn Ledger.current(self) -> read Job? { @jobs.get(@endings.size) }
+
+pub fn Ledger.find(self, id: Str) -> read Job? { @jobs[try @positions.get(id)] }
+
+fn Ledger.is_current(self, id: Str) -> Bool { @current() is some(job) and job.id == id }
+
+pub fn Ledger.allows(self, event: Event) -> Bool {
+  match event {
+    :queued(_) => true
+    :worker_started(_) => not @is_handed_over
+    :handed_over(id) => not @is_handed_over and @is_current(id)
+    // A job that no worker was given can only have been refused.
+    :ended(id, ending) => @is_current(id) and (@is_handed_over or ending.outcome is :failed(_))
+  }
+}
+
+pub fn Ledger.apply(edit self, event: Event) {
+  require @allows(event)
+
+  // No job is dropped, and no ending is changed.
+  claim @jobs.size >= old @jobs.size and @jobs[..old @jobs.size] == old @jobs
+  claim if event is :ended(_, ending) {
+    @endings == old @endings + [ending]
+  } else {
+    @endings == old @endings
+  }
+
+  // Once a job has been handed over, only its ending lets another be.
+  claim @is_handed_over
+    == (event is :handed_over(_) or (old @is_handed_over and event is :queued(_)))
+  claim if event is :queued(added) {
+    every job in added { @positions.has(job.id) }
+  } else {
+    @jobs == old @jobs
+  }
+
+  match event {
+    :queued(added) => for job in added {
+      if @positions.has(job.id) { continue }
+      @positions[job.id] = @jobs.size
+      @jobs.push(job)
+    }
+    :worker_started(restart) => {
+      @workers += 1
+      if restart is some(cause) { @restarts.push(cause) }
+    }
+    :handed_over(_) => @is_handed_over = true
+    :ended(_, ending) => {
+      if ending.usage is some(usage) {
+        kind = @jobs[@endings.size].kind
+        @history.learn(kind, usage.peak - usage.before, ending.outcome is :completed)
+      }
+
+      @endings.push(ending)
+      @is_handed_over = false
+    }
+  }
+}
