@@ -1,0 +1,104 @@
+// Reads the memory of a tree of processes from /proc. What counts is memory that the kernel can't
+// simply drop: anonymous and shared memory, in RAM or in swap, and not pages of mapped files.
+import io
+
+// Up to this much may be counted twice, to save the slow reading that finds what's shared.
+const negligible_bytes = 2 << 20
+
+// One process, in bytes. `record` is the kernel's high-water mark for `in_ram + file_pages`.
+pub data ProcessMemory { pid: Int, in_ram: Size, swapped: Size, file_pages: Size, record: Size }
+
+// `total` counts a page once, however many of the processes share it.
+pub data Reading { total: Size, processes: List<ProcessMemory> }
+
+type Status { memory: ProcessMemory, parent: Int, address_space_peak: Size }
+
+fn ProcessMemory.held(self) -> Size { @in_ram + @swapped }
+
+// Finds a line such as "VmSwap:   12 kB", and returns the part after the colon.
+fn field(file: Str, name: Str) -> Str? {
+  (_, rest) = file.cut_text("\n{name}:")
+  (try rest).cut('\n').0.trim()
+}
+
+fn size_field(file: Str, name: Str) -> Size? {
+  kilobytes = try (try (try field(file, name)).strip_suffix(" kB")).to_int()
+  Size.of(try kilobytes.checked_mul(1024))
+}
+
+// Returns none for a process that is exiting, since its status has no memory in it.
+fn parse_status(pid: Int, file: Str) -> Status? {
+  memory = ProcessMemory {
+    pid,
+    in_ram: (try size_field(file, "RssAnon")) + (try size_field(file, "RssShmem")),
+    swapped: try size_field(file, "VmSwap"),
+    file_pages: try size_field(file, "RssFile"),
+    record: try size_field(file, "VmHWM"),
+  }
+
+  parent = try (try field(file, "PPid")).to_int()
+  Status { memory, parent, address_space_peak: try size_field(file, "VmPeak") }
+}
+
+fn parse_share(rollup: Str) -> Size? {
+  in_ram = (try size_field(rollup, "Pss_Anon")) + (try size_field(rollup, "Pss_Shmem"))
+  in_ram + (try size_field(rollup, "SwapPss"))
+}
+
+// Returns empty text if the process or thread has ended. A process's name needn't be UTF-8.
+fn read_entry(task: Path, name: Str) -> Text {
+  contents = io.read("{task}/{name}") catch e {
+    if e.reason is :missing or not io.exists(task) { return "" }
+    fail e
+  }
+
+  contents.utf8_lossy()
+}
+
+fn read_status(pid: Int) -> Status? { parse_status(pid, read_entry("/proc/{pid}", "status")) }
+
+fn children_of(pid: Int) -> List<Int> {
+  threads = io.list_names("/proc/{pid}/task") catch e {
+    if e.reason is :missing or not io.exists("/proc/{pid}") { return [] }
+    fail e
+  }
+
+  threads.flat_map(thread => {
+    read_entry("/proc/{pid}/task/{thread}", "children").words().filter_map(word => word.to_int())
+  })
+}
+
+// Returns the process's part of its memory, with each shared page split among its users. The
+// kernel won't say for a process that's exiting, or one that has made itself private.
+fn read_share(pid: Int) -> Size {
+  rollup = read_entry("/proc/{pid}", "smaps_rollup") catch _ { "" }
+  parse_share(rollup) else read_status(pid)?.memory.held() else 0
+}
+
+// Between vfork and exec, a child shows all of its parent's memory as its own. One from fork can be
+// told apart, since it doesn't start with its parent's file pages.
+fn Status.is_borrowing(self, parent: Status) -> Bool {
+  @parent == parent.memory.pid
+    and @address_space_peak == parent.address_space_peak
+    and @memory.file_pages == parent.memory.file_pages
+}
+
+pub fn parent_of(pid: Int) -> Int? { read_status(pid)?.parent }
+
+// Reads all the processes below `ancestor`. Returns none if there aren't any.
+pub fn read_descendants(ancestor: Int) -> Reading? {
+  var found = Map<Int, Status>(), pending = children_of(ancestor)
+  while pending.pop() is some(pid) {
+    if found.has(pid) { continue }
+    pending.append(children_of(pid))
+    status = read_status(pid) else continue
+    if found.get(status.parent) is some(parent) and status.is_borrowing(parent) { continue }
+    found[pid] = status
+  }
+
+  processes = found.map((_, status) => status.memory)
+  largest = try processes.map(process => process.held()).max()
+  sum = processes.sum(process => process.held())
+  if sum - largest <= negligible_bytes { return Reading { total: sum, processes } }
+  Reading { total: processes.sum(process => read_share(process.pid)), processes }
+}

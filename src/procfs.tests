@@ -1,0 +1,54 @@
+import system { FakeDisk }
+import ./fake_proc { rollup, status }
+
+with Fs, Disk, FileInfo, FileControl = FakeDisk.new()
+
+fn put(path: Str, contents: Str) { Fs.files["/proc/{path}"] = contents.bytes }
+
+// Process 10 is the ancestor, and 11 is a worker that holds 100 MiB.
+fn put_worker(children: Str) {
+  put("10/task/10/children", "11 ")
+  put("11/status", status(parent: 10, anonymous: 90, swapped: 10))
+  put("11/task/11/children", "")
+  put("11/task/15/children", children)
+}
+
+fn total_mib() -> Int? { (try read_descendants(10)).total >> 20 }
+
+test "swap counts, and mapped files don't" {
+  put_worker("")
+  expect total_mib() == 100 and parent_of(11) == 10
+}
+
+test "the child of any thread counts" {
+  put_worker("12 ")
+  put("12/status", status(parent: 11, anonymous: 50, file_pages: 1))
+  expect total_mib() == 150
+}
+
+test "pages that a forked child shares count once" {
+  put_worker("12 ")
+  put("12/status", status(parent: 11, anonymous: 90, file_pages: 1))
+  put("11/smaps_rollup", rollup(55))
+  put("12/smaps_rollup", rollup(47))
+  expect total_mib() == 102
+}
+
+test "a child between vfork and exec doesn't count" {
+  put_worker("12 ")
+  put("12/status", status(parent: 11, anonymous: 90, swapped: 10))
+  expect total_mib() == 100
+}
+
+test "processes that have ended don't count" {
+  expect total_mib() is none
+  put_worker("12 13 ")
+  put("12/status", "Name:\tzombie\nPPid:\t11\n")
+  expect total_mib() == 100
+}
+
+test "a process that can't be read isn't taken to be empty" {
+  put_worker("")
+  Fs.denied = ["/proc/11/status"]
+  expect total_mib() fails io.Error { reason: :denied, .. }
+}
