@@ -1,0 +1,30 @@
+// The process also has 7 bytes of file pages, which the kernel's mark includes.
+fn process(pid: Int, in_ram: Size, highest: Size) -> ProcessMemory {
+  ProcessMemory { pid, in_ram, swapped: 0, file_pages: 7, record: highest + 7 }
+}
+
+fn alone(in_ram: Size, highest: Size) -> Reading {
+  Reading { total: in_ram, processes: [process(1, in_ram, highest)] }
+}
+
+test "a spike that no reading saw is found by the high-water mark" {
+  expect Meter.new(alone(100, 100)).finish(alone(110, 400))
+    == Usage { before: 100, peak: 400, after: 110 }
+}
+
+test "an earlier job's mark isn't blamed on this one" {
+  var meter = Meter.new(alone(100, 400))
+  meter.add(alone(150, 400))
+  expect meter.finish(alone(90, 400)) == Usage { before: 100, peak: 150, after: 90 }
+}
+
+test "a new child's spike counts, but not what it shares with its parent" {
+  forked = Reading { total: 101, processes: [process(1, 100, 100), process(2, 100, 130)] }
+  expect Meter.new(alone(100, 100)).finish(forked) == Usage { before: 100, peak: 130, after: 101 }
+}
+
+test "a worker that dies leaves the peak that was seen" {
+  var meter = Meter.new(alone(100, 100))
+  meter.add(alone(700, 700))
+  expect meter.finish(none) == Usage { before: 100, peak: 700, after: none }
+}
