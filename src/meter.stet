@@ -27,7 +27,7 @@ pub fn Meter.add(edit self, reading: Reading) {
 }
 
 // `last` is the reading after the job, or none if the worker is gone.
-pub fn Meter.finish(take self, last: Reading?) -> Usage {
+pub fn Meter.finish(edit self, last: Reading?) -> Usage {
   if last is some(reading) { @add(reading) }
   Usage { before: @start.total, peak: @peak, after: last?.total }
 }

@@ -8,8 +8,8 @@ fn alone(in_ram: Size, highest: Size) -> Reading {
 }
 
 test "a spike that no reading saw is found by the high-water mark" {
-  expect Meter.new(alone(100, 100)).finish(alone(110, 400))
-    == Usage { before: 100, peak: 400, after: 110 }
+  var meter = Meter.new(alone(100, 100))
+  expect meter.finish(alone(110, 400)) == Usage { before: 100, peak: 400, after: 110 }
 }
 
 test "an earlier job's mark isn't blamed on this one" {
@@ -20,7 +20,8 @@ test "an earlier job's mark isn't blamed on this one" {
 
 test "a new child's spike counts, but not what it shares with its parent" {
   forked = Reading { total: 101, processes: [process(1, 100, 100), process(2, 100, 130)] }
-  expect Meter.new(alone(100, 100)).finish(forked) == Usage { before: 100, peak: 130, after: 101 }
+  var meter = Meter.new(alone(100, 100))
+  expect meter.finish(forked) == Usage { before: 100, peak: 130, after: 101 }
 }
 
 test "a worker that dies leaves the peak that was seen" {

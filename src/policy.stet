@@ -17,6 +17,7 @@ pub table Reason | description: Str {
   oversized      | "job too large for any worker"
   worker_died    | "worker died"
   timed_out      | "worker took too long"
+  no_answer      | "worker skipped an answer"
 }
 
 pub Reason is Bytes

@@ -1,0 +1,205 @@
+// The real worker: a tree of processes that reads jobs on standard input.
+import children { Children }
+import error
+import exec
+import io
+import streams
+import system
+import tasks
+import ./jobs { Job }
+import ./ledger { Outcome }
+import ./meter { Meter }
+import ./procfs
+import ./protocol
+import ./worker { Loss, Worker }
+
+const sample_interval = 5ms
+
+pub data Settings {
+  command: Command,
+  ready_timeout: Duration,
+  job_timeout: Duration,
+  grace: Duration,
+}
+
+// Children names each child by a key, and here there's only ever one.
+const key = 0
+
+// `watcher` is the process that adopts the tree's orphans, so the whole worker is below it. It's
+// none if the worker exited before that could be looked up.
+type Running {
+  children: Children<Int>,
+  watcher: Int?,
+  unread: streams.LineReader,
+  is_ready: Bool = false,
+  job_id: Text? = none,
+  answer: Outcome? = none,
+  loss: Loss? = none,
+  exit: exec.RunResult? = none,
+}
+
+fn describe(status: exec.ExitStatus) -> Text {
+  match status {
+    :exited(code) => "the worker exited with code {code}"
+    :killed(number) => "the worker was killed by signal {number}"
+    else => "the worker was stopped"
+  }
+}
+
+fn Running.hear(edit self, line: Str) {
+  match protocol.parse(line) {
+    :other => io.print_error(line)
+    :ready if @job_id is none => @is_ready = true
+    // Both sides would wait forever for the other, so this worker can't be kept.
+    :ready => @loss = @loss else Loss { reason: :no_answer, detail: "the worker gave no answer" }
+    :answer(id, outcome) if @job_id == id => {
+      @answer = outcome
+      @job_id = none
+    }
+    :answer(_, _) | :garbled => Log.line("retire: ignored the worker's line {line}")
+  }
+}
+
+fn Running.hear_output(edit self, take chunk: List<u8>, is_last: Bool) {
+  while @unread.next_from_buffer(edit chunk, is_last) catch _ { panic("lines have no limit") } {
+    @hear(@unread.line().utf8_lossy())
+  }
+}
+
+// Waits up to `time` for the worker to say something or exit.
+fn Running.listen(edit self, time: Duration) {
+  tasks.limit_waits(time, () => @children.wait())
+  while @children.next() is some(event) {
+    match take event {
+      :output(_, chunk) => @hear_output(chunk, is_last: false)
+      :exited(_, result) => {
+        // A last line with no ending may have been cut short, as "done 12" is to "done 1".
+        @job_id = none
+        @hear_output([], is_last: true)
+        @loss = @loss else Loss { reason: :worker_died, detail: describe(result.status) }
+        @exit = result
+      }
+      :error(_, _) | :writable(_) => {}
+    }
+  }
+}
+
+fn Running.wait_for_exit(edit self) {
+  while @exit is none { @listen(forever) }
+}
+
+// Sends SIGTERM, and SIGKILL after the grace period. An answer that comes meanwhile still counts.
+fn Running.give_up(edit self, detail: Str) {
+  @loss = Loss { reason: :timed_out, detail }
+  @children.stop(key)
+  @wait_for_exit()
+}
+
+fn Running.reading(self) -> procfs.Reading? { procfs.read_descendants(try @watcher) }
+
+// A failed reading is no reason to interrupt a job. If it lasts, `inspect` reports it afterward.
+fn Running.try_reading(self) -> procfs.Reading? {
+  @reading() catch _ { none }
+}
+
+// Listens until the worker is ready or lost, and samples its memory meanwhile.
+fn Running.wait_until_ready(edit self, settings: Settings, edit meter: Meter?) {
+  var since = Clock.monotonic(), next_sample = since + sample_interval
+  while not @is_ready and @loss is none {
+    is_working = @job_id is not none
+    @listen(max(next_sample - Clock.monotonic(), 0s))
+    now = Clock.monotonic()
+    if is_working and @job_id is none { since = now }
+    if @is_ready or @loss is not none or now < next_sample { continue }
+
+    if edit meter is some(running) and @try_reading() is some(reading) { running.add(reading) }
+
+    // Reading a large tree is slow, and holds the worker up, so it gets a fifth of the time at
+    // most.
+    finished = Clock.monotonic()
+    next_sample = finished + max(sample_interval, (finished - now) * 4)
+
+    if @job_id is not none {
+      if now - since >= settings.job_timeout {
+        @give_up("the job took over {settings.job_timeout}")
+      }
+    } else if now - since >= settings.ready_timeout {
+      @give_up("the worker didn't say \"@retire ready\" within {settings.ready_timeout}")
+    }
+  }
+}
+
+fn Running.inspect(edit self) -> Worker.inspect {
+  if @loss is none { @listen(0s) }
+  if @loss is some(loss) { return :lost(loss) }
+  reading = @reading() catch e { return :unreadable("{e}") }
+  if reading is some(found) { return :holds(found.total) }
+
+  // It's exiting, unless /proc hides it.
+  deadline = Clock.monotonic() + 5s
+  while @loss is none and Clock.monotonic() < deadline { @listen(sample_interval) }
+  :lost(@loss else return :unreadable("/proc doesn't list its processes"))
+}
+
+pub type WorkerProcess { settings: Settings, running: Running? = none }
+
+pub fn WorkerProcess.new(take settings: Settings) -> WorkerProcess { WorkerProcess { settings } }
+
+fn launch(settings: Settings) -> Running {
+  options = exec.Start { input: :pipe, output: :pipe, error: :inherit, group: :tree(0s) }
+  child = match exec.start(settings.command, options) {
+    :started(child) => child
+    :not_runnable => fail error.other("it isn't a program")
+    :failed(cause) => fail error.other("{cause}")
+  }
+
+  watcher = procfs.parent_of(Exec.pid(child))
+  var children = Children<Int>.new(0)
+  _ = children.add(key, :started(child), stop: exec.StopOptions { grace: settings.grace })
+  Running { children, watcher, unread: streams.LineReader.new(system.no_limit) }
+}
+
+pub WorkerProcess is Worker {
+  fn start(edit self) -> Worker.start {
+    @running = launch(@settings) catch e { return :failed("{e}") }
+    edit running = @running else panic("it has just been set")
+    var no_meter: Meter? = none
+    running.wait_until_ready(@settings, edit no_meter)
+    match running.inspect() {
+      :holds(held) => :ready(held)
+      :lost(loss) => :failed(loss.detail)
+      :unreadable(why) => :failed("can't read its memory: {why}")
+      :timed_out | :canceled | :malformed => panic("only a call through the port gives these")
+    }
+  }
+
+  fn inspect(edit self) -> Worker.inspect {
+    edit running = @running else panic("a worker has been started")
+    running.inspect()
+  }
+
+  fn run(edit self, job: Job) -> Worker.run {
+    edit running = @running else panic("a worker has been started")
+    var meter = running.try_reading().map(reading => Meter.new(reading))
+    (running.is_ready, running.job_id, running.answer) = (false, job.id, none)
+
+    // If this isn't delivered, the worker exits without an answer or runs out of time.
+    _ = running.children.send(key, "{job.line}\n")
+    running.wait_until_ready(@settings, edit meter)
+
+    last = if running.loss is none { running.try_reading() } else { none }
+    usage = if edit meter is some(measured) { measured.finish(last) } else { none }
+    if running.answer is some(outcome) { return :answered(outcome, usage) }
+    :lost(running.loss else panic("a worker with no answer isn't ready"), usage)
+  }
+
+  fn stop(edit self) -> Worker.stop {
+    var running = @running.take() else return :gone
+    running.children.close(key)
+    if running.exit is none { running.children.set_time_limit(key, @settings.grace) }
+    running.wait_for_exit()
+    if running.exit?.stop_result is some(:timed_out) { :still_running } else { :gone }
+  }
+
+  fn is_shutdown_requested(self) -> Bool { false }
+}

@@ -1,0 +1,40 @@
+"""What the scripts share. They run the built program, $PROGRAM, in an empty folder."""
+import json
+import os
+import subprocess
+import sys
+
+PROGRAM = os.environ["PROGRAM"]
+WORKER = [sys.executable, os.path.join(os.path.dirname(os.path.abspath(__file__)), "worker.py")]
+
+
+def case(test):
+    """Runs a test at once, in a folder of its own."""
+    os.mkdir(test.__name__)
+    os.chdir(test.__name__)
+    test()
+    os.chdir("..")
+
+
+def start(jobs, *options, worker=WORKER):
+    """Starts a run. Each job's id is its position."""
+    with open("jobs", "w") as file:
+        file.writelines(json.dumps({"id": at, **job}) + "\n" for at, job in enumerate(jobs))
+    command = [PROGRAM, "run", "--state", "state", "--jobs", "jobs", *options, *worker]
+    return subprocess.Popen(command, stdout=subprocess.DEVNULL)
+
+
+def run(jobs, *options, worker=WORKER):
+    return start(jobs, *options, worker=worker).wait(timeout=100)
+
+
+def events():
+    """Returns what the workers have noted, without their process IDs."""
+    if not os.path.exists("events"):
+        return []
+    with open("events") as file:
+        return [line.strip().split(" ", 1)[1] for line in file]
+
+
+def equal(actual, expected):
+    assert actual == expected, f"expected {expected}, but got {actual}"

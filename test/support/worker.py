@@ -1,0 +1,59 @@
+"""A worker for the tests. Each job's fields say how it should behave."""
+import json
+import mmap
+import os
+import signal
+import subprocess
+import sys
+import time
+
+leaked = []
+
+
+def note(text):
+    with open("events", "a") as events:
+        events.write(f"{os.getpid()} {text}\n")
+
+
+def allocate(mib):
+    block = mmap.mmap(-1, mib << 20, flags=mmap.MAP_PRIVATE)
+    for at in range(0, len(block), mmap.PAGESIZE):
+        block[at] = 1
+    return block
+
+
+def borrow(mib, seconds):
+    with allocate(mib):
+        time.sleep(seconds)
+
+
+def in_fork(work):
+    pid = os.fork()
+    if pid == 0:
+        work()
+        os._exit(0)
+    return pid
+
+
+def do(job):
+    if "leak" in job:
+        leaked.append(allocate(job["leak"]))
+    if "borrow" in job:
+        borrow(job["borrow"], job.get("hold", 0))
+    if "borrow_in_fork" in job:
+        os.waitpid(in_fork(lambda: borrow(job["borrow_in_fork"], 1)), 0)
+    for _ in range(job.get("spawn", 0)):
+        subprocess.run(["true"])
+    if job.get("die"):
+        os.kill(os.getpid(), signal.SIGKILL)
+
+
+note("start")
+print("@retire ready", flush=True)
+for line in sys.stdin:
+    job = json.loads(line)
+    note(f"begin {job['id']}")
+    do(job)
+    note(f"end {job['id']}")
+    print(f"@retire done {job['id']}\n@retire ready", flush=True)
+note("exit")
