@@ -91,6 +91,7 @@ fn run(command: Command, options: RunOptions) -> u8 {
 
   worker_settings = process.Settings {
     command,
+    state_folder: folder,
     ready_timeout: options.ready_timeout,
     job_timeout: options.job_timeout else forever,
     grace: options.grace,

@@ -1,7 +1,7 @@
 // These tests run the real main on a simulated machine, where the worker plays a script. The
 // scripts in test/ use real processes and real memory.
 import exec { Script, ScriptStep }
-import server/scenarios { CommandResult, run_command, write_file }
+import server/scenarios { CommandResult, run_command, start_command, wait, write_file }
 import ./fake_proc
 
 const job_a = `{"id":"a","type":"resize"}`
@@ -79,6 +79,17 @@ test "a worker that doesn't start is tried once" {
     result = run_command("{run_jobs} --ready-timeout 2s worker")
     expect result.exit_code == 3 and result.stderr.contains("retire: the worker didn't start: ")
     expect Exec.calls.size == 1
+  })
+}
+
+test "a second run on the same state folder is turned away" {
+  with_tool(() => {
+    next_worker([:sleep(5s), say("done a")])
+    next_worker_does("b")
+    first = start_command("{run_jobs} worker")
+    wait(1s)
+    expect run_command("{run_jobs} worker").exit_code == 3 and Exec.calls.size == 1
+    expect first.wait_for_exit(1m) == 0 and Exec.calls.size == 2
   })
 }
 

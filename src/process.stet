@@ -12,11 +12,16 @@ import ./meter { Meter }
 import ./procfs
 import ./protocol
 import ./worker { Loss, Worker }
+import ./worker_lock
 
 const sample_interval = 5ms
 
+// The worker inherits its lock at this descriptor, clear of the low ones that scripts reuse.
+const lock_descriptor = 100
+
 pub data Settings {
   command: Command,
+  state_folder: Path,
   ready_timeout: Duration,
   job_timeout: Duration,
   grace: Duration,
@@ -30,6 +35,7 @@ const key = 0
 type Running {
   children: Children<Int>,
   watcher: Int?,
+  lock: io.File,
   unread: streams.LineReader,
   is_ready: Bool = false,
   job_id: Text? = none,
@@ -146,7 +152,18 @@ pub type WorkerProcess { settings: Settings, running: Running? = none }
 pub fn WorkerProcess.new(take settings: Settings) -> WorkerProcess { WorkerProcess { settings } }
 
 fn launch(settings: Settings) -> Running {
-  options = exec.Start { input: :pipe, output: :pipe, error: :inherit, group: :tree(0s) }
+  lock = worker_lock.acquire(settings.state_folder, settings.ready_timeout)
+    else fail error.other("an earlier worker is still running")
+  :ok(lock_copy) = Exec.from_file(lock.handle, 0) else fail error.other("can't pass it its lock")
+  options = exec.Start {
+    input: :pipe,
+    output: :pipe,
+    error: :inherit,
+    group: :tree(0s),  // It only counts as ended once all that it started is gone.
+    extra_fds: [lock_copy.id()],
+    first_extra_fd: lock_descriptor,
+  }
+
   child = match exec.start(settings.command, options) {
     :started(child) => child
     :not_runnable => fail error.other("it isn't a program")
@@ -156,7 +173,7 @@ fn launch(settings: Settings) -> Running {
   watcher = procfs.parent_of(Exec.pid(child))
   var children = Children<Int>.new(0)
   _ = children.add(key, :started(child), stop: exec.StopOptions { grace: settings.grace })
-  Running { children, watcher, unread: streams.LineReader.new(system.no_limit) }
+  Running { children, watcher, lock, unread: streams.LineReader.new(system.no_limit) }
 }
 
 pub WorkerProcess is Worker {

@@ -3,6 +3,7 @@ import json
 import os
 import subprocess
 import sys
+import time
 
 PROGRAM = os.environ["PROGRAM"]
 WORKER = [sys.executable, os.path.join(os.path.dirname(os.path.abspath(__file__)), "worker.py")]
@@ -34,6 +35,13 @@ def events():
         return []
     with open("events") as file:
         return [line.strip().split(" ", 1)[1] for line in file]
+
+
+def wait_for(event):
+    deadline = time.monotonic() + 60
+    while event not in events():
+        assert time.monotonic() < deadline, f"no worker noted {event}"
+        time.sleep(0.01)
 
 
 def equal(actual, expected):

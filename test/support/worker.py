@@ -35,7 +35,17 @@ def in_fork(work):
     return pid
 
 
+def linger():
+    os.setsid()
+    signal.signal(signal.SIGTERM, signal.SIG_IGN)
+    note("daemon")
+    time.sleep(120)
+
+
 def do(job):
+    if job.get("daemon"):
+        os.waitpid(in_fork(lambda: in_fork(linger)), 0)
+    time.sleep(job.get("sleep", 0))
     if "leak" in job:
         leaked.append(allocate(job["leak"]))
     if "borrow" in job:
@@ -48,6 +58,15 @@ def do(job):
         os.kill(os.getpid(), signal.SIGKILL)
 
 
+def check_that_no_earlier_process_is_left():
+    if os.path.exists("events"):
+        with open("events") as events:
+            pids = {line.split()[0] for line in events}
+        if any(os.path.exists(f"/proc/{pid}") for pid in pids):
+            note("OVERLAP")
+
+
+check_that_no_earlier_process_is_left()
 note("start")
 print("@retire ready", flush=True)
 for line in sys.stdin:

@@ -1,0 +1,54 @@
+#!/usr/bin/env python3
+"""Tests stopping, crashing and overlapping, with real processes and signals."""
+import signal
+import sys
+
+sys.dont_write_bytecode = True
+from support.harness import *
+
+
+@case
+def a_daemon_that_a_worker_leaves_is_gone_before_the_next_worker():
+    equal(run([{"type": "t", "daemon": True, "sleep": 1, "die": True}, {"type": "t"}], "--limit", "1G"), 1)
+    equal(events(), ["start", "begin 0", "daemon", "start", "begin 1", "end 1", "exit"])
+
+
+@case
+def a_killed_wrapper_takes_its_worker_along_and_the_job_is_not_repeated():
+    jobs = [{"type": "t", "daemon": True, "sleep": 120}, {"type": "t"}]
+    wrapper = start(jobs, "--limit", "1G")
+    wait_for("daemon")
+    wrapper.kill()
+    wrapper.wait()
+    run(jobs, "--limit", "1G")
+    equal(events(), ["start", "begin 0", "daemon", "start", "begin 1", "end 1", "exit"])
+
+
+@case
+def no_worker_starts_while_one_outlives_its_wrapper():
+    jobs = [{"type": "t", "sleep": 120}, {"type": "t"}]
+    wrapper = start(jobs, "--limit", "1G")
+    wait_for("begin 0")
+
+    # Pausing the process that watches the worker keeps it from cleaning up after the wrapper.
+    with open(f"/proc/{wrapper.pid}/task/{wrapper.pid}/children") as children:
+        watcher = int(children.read())
+    os.kill(watcher, signal.SIGSTOP)
+    try:
+        wrapper.kill()
+        wrapper.wait()
+        equal(run(jobs, "--limit", "1G", "--ready-timeout", "1s"), 3)
+        equal(events(), ["start", "begin 0"])
+    finally:
+        os.kill(watcher, signal.SIGCONT)
+
+    equal(run(jobs, "--limit", "1G"), 0)
+    equal(events(), ["start", "begin 0", "start", "begin 1", "end 1", "exit"])
+
+
+@case
+def runs_that_start_together_do_each_job_once():
+    first = start([{"type": "t", "sleep": 0.1}] * 5, "--limit", "1G")
+    others = [subprocess.Popen(first.args, stdout=subprocess.DEVNULL) for _ in range(4)]
+    assert 0 in [wrapper.wait(timeout=100) for wrapper in [first, *others]]
+    equal(events(), ["start", *[f"{step} {at}" for at in range(5) for step in ("begin", "end")], "exit"])
