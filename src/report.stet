@@ -1,0 +1,111 @@
+// The report on a ledger, as data. src/report_text.stet lays it out for people.
+import json { Json }
+import ./journal
+import ./ledger { Ledger, Outcome }
+import ./policy { Reason }
+
+// A job is only waiting or running until a run has got to the end of it.
+pub type Status = completed | failed | uncertain | running | waiting
+
+// `peak_bytes` is the whole worker's. `growth_bytes` and `left_bytes` are on top of what it held
+// before the job, and the second is negative if the job freed more than it kept.
+pub data JobRow {
+  id: Text,
+  kind: Text,
+  status: Status,
+  note: Text? = none,
+  peak_bytes: Size? = none,
+  growth_bytes: Size? = none,
+  left_bytes: Int? = none,
+  over_limit: Bool = false,
+}
+
+pub data RestartRow { before_job: Text, reason: Reason, detail: Text }
+
+// `jobs` counts those whose leak could be measured.
+pub data KindRow {
+  kind: Text,
+  jobs: Int = 0,
+  leaked_bytes: Int = 0,
+  largest_growth_bytes: Size = 0,
+}
+
+// `kinds` begins with the type that has leaked the most.
+pub data Report {
+  jobs: List<JobRow>,
+  workers: Int,
+  restarts: List<RestartRow>,
+  kinds: List<KindRow>,
+}
+
+pub Report is Json { kinds as "types" }
+JobRow is Json { kind as "type" }
+KindRow is Json { kind as "type" }
+
+fn job_row(ledger: Ledger, at: Size, is_worker_alive: Bool) -> JobRow {
+  require at < ledger.jobs.size
+
+  job = ledger.jobs[at]
+  var row = JobRow { id: job.id, kind: job.kind, status: :waiting }
+  if at > ledger.endings.size or (at == ledger.endings.size and not ledger.is_handed_over) {
+    return row
+  }
+
+  if at == ledger.endings.size and is_worker_alive { return JobRow { ..row, status: :running } }
+  ending = ledger.endings.get(at) else journal.cut_off
+  match ending.outcome {
+    :completed => row.status = :completed
+    :failed(why) => (row.status, row.note) = (:failed, why)
+    :uncertain(why) => (row.status, row.note) = (:uncertain, why)
+  }
+
+  row.over_limit = ending.is_over_limit
+  if ending.usage is some(usage) {
+    row.peak_bytes = usage.peak
+    row.growth_bytes = usage.peak - usage.before
+    row.left_bytes = usage.after.map(after => after - usage.before)
+  }
+
+  row
+}
+
+fn rank_kinds(jobs: [JobRow]) -> List<KindRow> {
+  var by_kind = Map<Text, KindRow>()
+  for job in jobs {
+    growth = job.growth_bytes else continue
+    edit row = by_kind.get_or_insert(job.kind, KindRow { kind: job.kind })
+    row.largest_growth_bytes = max(row.largest_growth_bytes, growth)
+    if job.left_bytes is some(left) {
+      row.jobs += 1
+      row.leaked_bytes += left
+    }
+  }
+
+  by_kind.values().sorted_by(row => -row.leaked_bytes)
+}
+
+spec fn is_status_of(status: Status, outcome: Outcome) -> Bool {
+  match outcome {
+    :completed => status is :completed
+    :failed(_) => status is :failed
+    :uncertain(_) => status is :uncertain
+  }
+}
+
+pub fn Report.of(ledger: Ledger, is_worker_alive: Bool) -> Report {
+  // Each job is listed once, and one that has ended is listed as it ended.
+  claim result.jobs.size == ledger.jobs.size
+  claim every at, row in result.jobs { row.id == ledger.jobs[at].id }
+  claim every a, first in result.jobs {
+    every b, second in result.jobs { a == b or first.id != second.id }
+  }
+
+  claim every at, ending in ledger.endings { is_status_of(result.jobs[at].status, ending.outcome) }
+
+  jobs = List.filled_by(ledger.jobs.size, at => job_row(ledger, at, is_worker_alive))
+  restarts = ledger.restarts.map(each => {
+    RestartRow { before_job: each.before_job, reason: each.reason, detail: each.detail }
+  })
+
+  Report { kinds: rank_kinds(jobs), jobs, workers: ledger.workers, restarts }
+}
