@@ -9,7 +9,12 @@ const log_name = "journal"
 
 pub const cut_off = Ending { outcome: :uncertain("the wrapper stopped before the job was over") }
 
-pub unique type Journal { pub readonly ledger: Ledger, log: wal.BlockingLog }
+// `earlier_endings` counts the jobs that earlier runs saw to their end.
+pub unique type Journal {
+  pub readonly ledger: Ledger,
+  pub readonly earlier_endings: Size,
+  log: wal.BlockingLog,
+}
 
 // The state folder has a different job with this id.
 pub data ReusedId { id: Text }
@@ -34,7 +39,7 @@ pub fn Journal.open(folder: Path) -> Journal {
 
   var ledger = Ledger.new()
   log = wal.open_blocking(folder, log_name, record => replay(edit ledger, record))
-  var journal = Journal { ledger, log }
+  var journal = Journal { earlier_endings: ledger.endings.size, ledger, log }
   if journal.ledger.is_handed_over {
     id = journal.ledger.jobs[journal.ledger.endings.size].id
     journal.record(:ended(id, cut_off))

@@ -1,19 +1,26 @@
 // retire run --state FOLDER --limit SIZE [--jobs FILE] WORKER [ARGUMENT...]
+// retire report --state FOLDER
+import backoff
 import cli
 import exec
 import io
+import json
 import settings
 import system
 import ./jobs { Job }
 import ./journal { Journal }
 import ./policy { Budget }
 import ./process { WorkerProcess }
+import ./report { Report }
+import ./report_text
 import ./supervisor
 import ./worker { Worker }
+import ./worker_lock
 
 // Feeds jobs to one leaky worker, and replaces it before a job that wouldn't fit.
 type Retire =
   | run(worker: cli.Setting, arguments: cli.Rest, RunOptions)  // run the waiting jobs
+  | report(ReportOptions)  // print the report again, even during a run
 
 data RunOptions {
   state: cli.File,                     // where to keep the jobs and what has been learned
@@ -24,9 +31,16 @@ data RunOptions {
   job_timeout: Timeout?,               // stop a worker that takes this long over one job
   ready_timeout: Timeout = 1m,         // how long a worker may take to say that it's ready
   grace: Timeout = 10s,                // how long a worker gets to exit, before each signal
+  json: Bool,                          // print the report as JSON
+}
+
+data ReportOptions {
+  state: cli.File,  // the folder that `run` was given
+  json: Bool,       // print the report as JSON
 }
 
 Retire is cli.Cli
+ReportOptions is cli.Cli { state as "--state FOLDER" }
 
 RunOptions is cli.Cli {
   state as "--state FOLDER"
@@ -69,6 +83,11 @@ fn read_jobs(file: cli.FileOrDash) -> List<Job> {
   }
 }
 
+fn print_report(found: Report, as_json: Bool) {
+  text = if as_json { json.encode(found) + "\n" } else { report_text.render(found) }
+  Console.print(text.trim_end())
+}
+
 fn run(command: Command, options: RunOptions) -> u8 {
   var added = List<Job>()
   if options.jobs is some(file) {
@@ -78,7 +97,6 @@ fn run(command: Command, options: RunOptions) -> u8 {
   folder = options.state.path()
   io.make_private_folders(folder)
   var opened = Journal.open(folder)
-  earlier = opened.ledger.endings.size
   opened.enqueue(added) catch journal.ReusedId(e) {
     return complain(bad_input, "the id {e.id} was already used for a different job")
   }
@@ -97,17 +115,37 @@ fn run(command: Command, options: RunOptions) -> u8 {
     grace: options.grace,
   }
 
-  with Worker = WorkerProcess.new(worker_settings) { supervisor.run(edit opened, budget) }
+  var exit_code: u8 = 0
+  with Worker = WorkerProcess.new(worker_settings) {
+    supervisor.run(edit opened, budget) catch e { exit_code = complain(could_not_go_on, "{e}") }
+  }
 
-  is_clean = opened.ledger.endings[earlier..].all(ending => ending.outcome is :completed)
-  if is_clean { 0 } else { some_job_went_wrong }
+  print_report(Report.of(opened.ledger, is_worker_alive: false), options.json)
+  if exit_code != 0 { return exit_code }
+  endings = opened.ledger.endings[opened.earlier_endings..]
+  if endings.all(ending => ending.outcome is :completed) { 0 } else { some_job_went_wrong }
+}
+
+fn show_report(options: ReportOptions) -> u8 {
+  folder = options.state.path()
+  found = worker_lock.while_checking(folder, is_worker_alive => {
+    // A run that's starting rewrites the journal, which is then busy for a moment.
+    Report.of(backoff.retry(() => journal.read(folder)), is_worker_alive)
+  })
+
+  print_report(found, options.json)
+  0
 }
 
 fn main() -> u8 {
-  match cli.read<Retire>("retire") catch e { return cli.report(e) } {
+  command_line = cli.read<Retire>("retire") catch e { return cli.report(e) }
+  match command_line {
     :run(program, arguments, options) => {
       command = exec.any_program(program.setting(), arguments.texts())
-      run(command, options) catch e { complain(could_not_go_on, "{e}") }
+      run(command, options) catch e { complain(could_not_go_on, "{options.state.text()}: {e}") }
+    }
+    :report(options) => {
+      show_report(options) catch e { complain(could_not_go_on, "{options.state.text()}: {e}") }
     }
   }
 }

@@ -78,7 +78,7 @@ test "a worker that doesn't start is tried once" {
     Exec.register("worker", each(Script { code: 1 }, Script { steps: [:sleep(1h)] }))
     result = run_command("{run_jobs} --ready-timeout 2s worker")
     expect result.exit_code == 3 and result.stderr.contains("retire: the worker didn't start: ")
-    expect Exec.calls.size == 1
+    expect Exec.calls.size == 1 and result.stdout.contains("0 uncertain, 2 waiting")
   })
 }
 
@@ -90,6 +90,31 @@ test "a second run on the same state folder is turned away" {
     wait(1s)
     expect run_command("{run_jobs} worker").exit_code == 3 and Exec.calls.size == 1
     expect first.wait_for_exit(1m) == 0 and Exec.calls.size == 2
+  })
+}
+
+test "a job is running while its worker lives, and uncertain once the wrapper is killed" {
+  with_tool(() => {
+    next_worker([:sleep(1h)])
+    next_worker_does("b")
+    first = start_command("{run_jobs} worker")
+    wait(1s)
+    expect run_command("report --state state").stdout.contains("0 uncertain, 1 running, 1 waiting")
+    first.signal(:kill)
+    wait(1s)
+    expect run_command("report --state state").stdout.contains("1 uncertain, 1 waiting")
+
+    // The journal has the jobs, so the file isn't needed again.
+    second = run_command("run --state state --limit 1G --json worker")
+    expect second.exit_code == 1 and second.stdout.contains(`"type":"mail","status":"completed"`)
+    expect run_command("report --state state --json") == CommandResult { stdout: second.stdout }
+  })
+}
+
+test "there's no report for a folder that no run has used" {
+  with_tool(() => {
+    result = run_command("report --state typo")
+    expect result.exit_code == 3 and result.stdout == "" and result.stderr.contains("typo")
   })
 }
 

@@ -12,3 +12,10 @@ pub fn acquire(folder: Path, wait: Duration) -> io.File? {
   file.lock(wait) catch io.Error { reason: :busy, .. } { return none }
   file
 }
+
+// Tells `look` whether there's a worker. If there isn't, none can start until `look` returns.
+pub fn while_checking<R: Owned, E>(folder: Path, look: fn(Bool) -> R fails E) -> R {
+  file = io.open(path_in(folder)) catch io.Error { reason: :missing, .. } { return look(false) }
+  file.lock(0s, shared: true) catch io.Error { reason: :busy, .. } { return look(true) }
+  look(false)
+}

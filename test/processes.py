@@ -20,7 +20,8 @@ def a_killed_wrapper_takes_its_worker_along_and_the_job_is_not_repeated():
     wait_for("daemon")
     wrapper.kill()
     wrapper.wait()
-    run(jobs, "--limit", "1G")
+    equal(run(jobs, "--limit", "1G"), 1)
+    equal(statuses(), ["uncertain", "completed"])
     equal(events(), ["start", "begin 0", "daemon", "start", "begin 1", "end 1", "exit"])
 
 
@@ -43,6 +44,7 @@ def no_worker_starts_while_one_outlives_its_wrapper():
         os.kill(watcher, signal.SIGCONT)
 
     equal(run(jobs, "--limit", "1G"), 0)
+    equal(statuses(), ["uncertain", "completed"])
     equal(events(), ["start", "begin 0", "start", "begin 1", "end 1", "exit"])
 
 

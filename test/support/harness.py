@@ -29,6 +29,14 @@ def run(jobs, *options, worker=WORKER):
     return start(jobs, *options, worker=worker).wait(timeout=100)
 
 
+def report():
+    return json.loads(subprocess.check_output([PROGRAM, "report", "--state", "state", "--json"]))
+
+
+def statuses():
+    return [job["status"] for job in report()["jobs"]]
+
+
 def events():
     """Returns what the workers have noted, without their process IDs."""
     if not os.path.exists("events"):
