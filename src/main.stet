@@ -6,6 +6,7 @@ import exec
 import io
 import json
 import settings
+import sockets
 import system
 import ./jobs { Job }
 import ./journal { Journal }
@@ -13,6 +14,7 @@ import ./policy { Budget }
 import ./process { WorkerProcess }
 import ./report { Report }
 import ./report_text
+import ./shutdown { Shutdown }
 import ./supervisor
 import ./worker { Worker }
 import ./worker_lock
@@ -88,6 +90,18 @@ fn print_report(found: Report, as_json: Bool) {
   Console.print(text.trim_end())
 }
 
+// Returns false if the run couldn't go on.
+fn supervise(edit opened: Journal, budget: Budget, worker_settings: process.Settings) -> Bool {
+  with Worker = WorkerProcess.new(worker_settings) {
+    supervisor.run(edit opened, budget) catch e {
+      _ = complain(could_not_go_on, "{e}")
+      return false
+    }
+  }
+
+  true
+}
+
 fn run(command: Command, options: RunOptions) -> u8 {
   var added = List<Job>()
   if options.jobs is some(file) {
@@ -115,13 +129,12 @@ fn run(command: Command, options: RunOptions) -> u8 {
     grace: options.grace,
   }
 
-  var exit_code: u8 = 0
-  with Worker = WorkerProcess.new(worker_settings) {
-    supervisor.run(edit opened, budget) catch e { exit_code = complain(could_not_go_on, "{e}") }
-  }
-
+  is_ok = shutdown.while_listening(() => supervise(edit opened, budget, worker_settings))
   print_report(Report.of(opened.ledger, is_worker_alive: false), options.json)
-  if exit_code != 0 { return exit_code }
+
+  // Shells expect a program to end by the signal that it received.
+  if Shutdown.first_signal() is some(received) { Signals.exit_with_signal(received) }
+  if not is_ok { return could_not_go_on }
   endings = opened.ledger.endings[opened.earlier_endings..]
   if endings.all(ending => ending.outcome is :completed) { 0 } else { some_job_went_wrong }
 }

@@ -111,6 +111,20 @@ test "a job is running while its worker lives, and uncertain once the wrapper is
   })
 }
 
+test "one signal lets the job finish, and a later one interrupts it" {
+  with_tool(() => {
+    next_worker([:sleep(10s), say("done a"), say("ready"), :read_to_end])
+    wrapper = start_command("{run_jobs} worker")
+    wait(1s)
+    wrapper.signal(:term)
+    (gap, ending) = each((50ms, "1 completed"), (1s, "1 uncertain"))
+    wait(gap)
+    wrapper.signal(:term)
+    expect wrapper.wait_for_exit(1m) == 143 and Exec.calls.size == 1
+    expect wrapper.stdout().contains(ending) and wrapper.stdout().contains("1 waiting")
+  })
+}
+
 test "there's no report for a folder that no run has used" {
   with_tool(() => {
     result = run_command("report --state typo")

@@ -18,6 +18,7 @@ pub table Reason | description: Str {
   worker_died    | "worker died"
   timed_out      | "worker took too long"
   no_answer      | "worker skipped an answer"
+  interrupted    | "run was interrupted"
 }
 
 pub Reason is Bytes

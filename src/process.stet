@@ -9,8 +9,10 @@ import tasks
 import ./jobs { Job }
 import ./ledger { Outcome }
 import ./meter { Meter }
+import ./policy { Reason }
 import ./procfs
 import ./protocol
+import ./shutdown { Shutdown }
 import ./worker { Loss, Worker }
 import ./worker_lock
 
@@ -95,8 +97,8 @@ fn Running.wait_for_exit(edit self) {
 }
 
 // Sends SIGTERM, and SIGKILL after the grace period. An answer that comes meanwhile still counts.
-fn Running.give_up(edit self, detail: Str) {
-  @loss = Loss { reason: :timed_out, detail }
+fn Running.give_up(edit self, reason: Reason, detail: Str) {
+  @loss = Loss { reason, detail }
   @children.stop(key)
   @wait_for_exit()
 }
@@ -125,12 +127,17 @@ fn Running.wait_until_ready(edit self, settings: Settings, edit meter: Meter?) {
     finished = Clock.monotonic()
     next_sample = finished + max(sample_interval, (finished - now) * 4)
 
-    if @job_id is not none {
+    if Shutdown.urgency() is :now {
+      @give_up(:interrupted, "the run was interrupted")
+    } else if @job_id is not none {
       if now - since >= settings.job_timeout {
-        @give_up("the job took over {settings.job_timeout}")
+        @give_up(:timed_out, "the job took over {settings.job_timeout}")
       }
     } else if now - since >= settings.ready_timeout {
-      @give_up("the worker didn't say \"@retire ready\" within {settings.ready_timeout}")
+      @give_up(
+        :timed_out,
+        "the worker didn't say \"@retire ready\" within {settings.ready_timeout}",
+      )
     }
   }
 }
@@ -217,6 +224,4 @@ pub WorkerProcess is Worker {
     running.wait_for_exit()
     if running.exit?.stop_result is some(:timed_out) { :still_running } else { :gone }
   }
-
-  fn is_shutdown_requested(self) -> Bool { false }
 }

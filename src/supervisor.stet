@@ -3,6 +3,7 @@ import printf
 import ./journal { Journal }
 import ./ledger { Ending, Outcome, Restart, Usage }
 import ./policy { Budget, WorkerState }
+import ./shutdown { Shutdown }
 import ./worker { Loss, Worker }
 
 // These end the run. No job is to blame for one, so the rest of the jobs stay waiting.
@@ -49,7 +50,7 @@ fn feed(edit journal: Journal, budget: Budget, fresh: Size) -> Restart? {
   var has_had_job = false, loss: Loss? = none
   loop {
     job = journal.ledger.current() else return none
-    if Worker.is_shutdown_requested() { return none }
+    if Shutdown.urgency() is not :carry_on { return none }
 
     held = match if loss is some(known) { :lost(known) } else { Worker.inspect() } {
       :holds(held) => held
@@ -100,7 +101,7 @@ pub fn run(edit journal: Journal, budget: Budget) {
   require not journal.ledger.is_handed_over
 
   var cause: Restart? = none
-  while journal.ledger.current() is not none and not Worker.is_shutdown_requested() {
+  while journal.ledger.current() is not none and Shutdown.urgency() is :carry_on {
     cause = start_and_feed(edit journal, budget, cause) catch e {
       _ = Worker.stop()
       fail e

@@ -23,7 +23,6 @@ shared type FakeWorker {
   served: List<List<Text>> = [],  // the ids that each worker was given
   has_overlapped: Bool = false,
   dies_at_start: Bool = false,
-  shutdown_after: Int? = none,
 }
 
 FakeWorker is Worker {
@@ -49,10 +48,6 @@ FakeWorker is Worker {
   fn stop(edit self) -> Worker.stop {
     @held = none
     :gone
-  }
-
-  fn is_shutdown_requested(self) -> Bool {
-    @shutdown_after is some(count) and @served.sum(ids => ids.size) >= count
   }
 }
 
@@ -136,7 +131,11 @@ test "a worker that can't be stopped isn't joined by another" {
 }
 
 test "a shutdown leaves the other jobs waiting" {
-  Worker.shutdown_after = 1
+  // It's asked before the worker starts, and then before each job.
+  for urgency in [shutdown.Urgency.carry_on, :carry_on, :after_job] {
+    Shutdown.urgency.answer_next(urgency)
+  }
+
   expect run_kinds([:tidy, :tidy]).endings.size == 1 and Worker.held is none
 }
 

@@ -1,4 +1,4 @@
-// What the supervisor can ask of the worker, and of the person who is running it.
+// What the supervisor can ask of the worker.
 import ./jobs { Job }
 import ./ledger { Outcome, Usage }
 import ./policy { Reason }
@@ -18,6 +18,4 @@ pub port Worker {
 
   // Ends the worker, if there is one, and waits until all of its processes are gone.
   stop() within forever -> gone | still_running
-
-  is_shutdown_requested() -> Bool
 }

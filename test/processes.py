@@ -54,3 +54,22 @@ def runs_that_start_together_do_each_job_once():
     others = [subprocess.Popen(first.args, stdout=subprocess.DEVNULL) for _ in range(4)]
     assert 0 in [wrapper.wait(timeout=100) for wrapper in [first, *others]]
     equal(events(), ["start", *[f"{step} {at}" for at in range(5) for step in ("begin", "end")], "exit"])
+
+
+@case
+def ctrl_c_lets_the_job_finish():
+    wrapper = start([{"type": "t", "sleep": 2}, {"type": "t"}], "--limit", "1G", start_new_session=True)
+    wait_for("begin 0")
+    os.killpg(wrapper.pid, signal.SIGINT)
+    equal(wrapper.wait(timeout=100), -signal.SIGINT)
+    equal(events(), ["start", "begin 0", "end 0", "exit"])
+    with open("output") as output:
+        assert "1 completed, 0 failed, 0 uncertain, 1 waiting" in output.read()
+
+
+@case
+def a_stuck_job_times_out():
+    jobs = [{"type": "t", "daemon": True, "sleep": 120}, {"type": "t"}]
+    equal(run(jobs, "--limit", "1G", "--job-timeout", "2s", "--grace", "2s"), 1)
+    equal(statuses(), ["uncertain", "completed"])
+    equal(events(), ["start", "begin 0", "daemon", "start", "begin 1", "end 1", "exit"])

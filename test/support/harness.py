@@ -17,12 +17,13 @@ def case(test):
     os.chdir("..")
 
 
-def start(jobs, *options, worker=WORKER):
+def start(jobs, *options, worker=WORKER, **popen):
     """Starts a run. Each job's id is its position."""
     with open("jobs", "w") as file:
         file.writelines(json.dumps({"id": at, **job}) + "\n" for at, job in enumerate(jobs))
     command = [PROGRAM, "run", "--state", "state", "--jobs", "jobs", *options, *worker]
-    return subprocess.Popen(command, stdout=subprocess.DEVNULL)
+    with open("output", "w") as output:
+        return subprocess.Popen(command, stdout=output, **popen)
 
 
 def run(jobs, *options, worker=WORKER):
