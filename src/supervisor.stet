@@ -21,6 +21,12 @@ WorkerError is Shown {
 
 fn size(bytes: Int) -> Text { printf.format_size(bytes, :binary) }
 
+spec fn is_over(journal: Journal) -> Bool {
+  journal.ledger.endings.size == journal.ledger.jobs.size
+}
+
+fn is_asked_to_stop() -> Bool { Shutdown.urgency() is not :carry_on }
+
 fn lost_contact() -> Loss {
   Loss { reason: :worker_died, detail: "contact with it was lost" }
 }
@@ -28,6 +34,28 @@ fn lost_contact() -> Loss {
 // Runs the current job and records its ending. Returns a Loss if the worker didn't answer.
 fn run_job(edit journal: Journal, limit: Size) -> Loss? {
   require journal.ledger.current() is not none and not journal.ledger.is_handed_over
+
+  // A job is handed over once, and only after that's on disk.
+  claim Worker.run.calls.size <= 1
+  claim before Worker.run(job) {
+    last Journal.record(_, event) returned _ and event == :handed_over(job.id)
+  }
+
+  // Only the worker's own answer makes a job completed or failed.
+  claim if succeeds {
+    journal.ledger.endings.last() is some(ending)
+      and (ending.outcome is :uncertain(_)
+        or (last Worker.run returned answer
+          and answer is :answered(outcome, _)
+          and outcome == ending.outcome))
+  }
+
+  claim if succeeds {
+    journal.ledger.endings.size == old journal.ledger.endings.size + 1
+      and not journal.ledger.is_handed_over
+  }
+
+  claim journal.ledger.jobs == old journal.ledger.jobs
 
   job = journal.ledger.jobs[journal.ledger.endings.size]
   journal.record(:handed_over(job.id))
@@ -47,10 +75,25 @@ fn run_job(edit journal: Journal, limit: Size) -> Loss? {
 fn feed(edit journal: Journal, budget: Budget, fresh: Size) -> Restart? {
   require not journal.ledger.is_handed_over
 
+  // A job only runs where the policy has said that it may.
+  claim before run_job(_, _) { last policy.decide returned :run }
+
+  // A worker is only replaced between jobs, and only once it has seen a job to its end.
+  claim if succeeds { not journal.ledger.is_handed_over }
+  claim if succeeds and result is not none {
+    journal.ledger.endings.size > old journal.ledger.endings.size
+  }
+
+  claim if succeeds and result is none { is_over(journal) or is_asked_to_stop returned true }
+  claim journal.ledger.jobs == old journal.ledger.jobs
+
   var has_had_job = false, loss: Loss? = none
   loop {
+    invariant journal.ledger.endings.size
+      >= old journal.ledger.endings.size + (if has_had_job { 1 } else { 0 })
+
     job = journal.ledger.current() else return none
-    if Shutdown.urgency() is not :carry_on { return none }
+    if is_asked_to_stop() { return none }
 
     held = match if loss is some(known) { :lost(known) } else { Worker.inspect() } {
       :holds(held) => held
@@ -86,6 +129,10 @@ fn feed(edit journal: Journal, budget: Budget, fresh: Size) -> Restart? {
 fn start_and_feed(edit journal: Journal, budget: Budget, cause: Restart?) -> Restart? {
   require not journal.ledger.is_handed_over
 
+  // The caller stops the worker, and by then no job is outstanding.
+  claim Worker.stop never called
+  claim if succeeds { not journal.ledger.is_handed_over }
+
   fresh = match Worker.start() {
     :ready(held) => held
     :failed(why) => fail WorkerError.cannot_start(why)
@@ -100,8 +147,23 @@ fn start_and_feed(edit journal: Journal, budget: Budget, cause: Restart?) -> Res
 pub fn run(edit journal: Journal, budget: Budget) {
   require not journal.ledger.is_handed_over
 
+  // A worker starts only when every earlier one is known to be gone.
+  claim before Worker.start() {
+    Worker.stop.calls.size == Worker.start.calls.size
+      and every Worker.stop() returned answer { answer is :gone }
+  }
+
+  // There are never more workers than waiting jobs.
+  claim Worker.start.calls.size <= old (journal.ledger.jobs.size - journal.ledger.endings.size)
+
+  // Unless it fails or is asked to stop, every job ends.
+  claim if succeeds { is_over(journal) or is_asked_to_stop returned true }
+
   var cause: Restart? = none
-  while journal.ledger.current() is not none and Shutdown.urgency() is :carry_on {
+  while journal.ledger.current() is not none and not is_asked_to_stop() {
+    invariant Worker.start.calls.size
+      <= journal.ledger.endings.size - old journal.ledger.endings.size
+
     cause = start_and_feed(edit journal, budget, cause) catch e {
       _ = Worker.stop()
       fail e
