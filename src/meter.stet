@@ -5,13 +5,15 @@
 import ./ledger { Usage }
 import ./procfs { ProcessMemory, Reading }
 
-pub type Meter { start: Reading, pub readonly peak: Size } where start.total <= peak
+// `most_file_pages` is by process ID. A mark includes those pages, even once the file is unmapped.
+pub type Meter { start: Reading, pub readonly peak: Size, most_file_pages: Map<Int, Size> = Map() }
+  where start.total <= peak
 
 pub fn Meter.new(take start: Reading) -> Meter { Meter { peak: start.total, start } }
 
 // Returns how far the process's high-water mark shows it to have grown during the job.
 fn Meter.rise_of(self, now: ProcessMemory) -> Int {
-  highest = now.record - now.file_pages
+  highest = now.record - (@most_file_pages.get(now.pid) else panic("`add` has noted it"))
 
   // What a new process holds may be its parent's, so only what it has given back is surely its own.
   at_start =
@@ -21,6 +23,11 @@ fn Meter.rise_of(self, now: ProcessMemory) -> Int {
 
 pub fn Meter.add(edit self, reading: Reading) {
   claim @peak >= old @peak and @peak >= reading.total
+
+  for process in reading.processes {
+    edit most = @most_file_pages.get_or_insert(process.pid, 0)
+    most = max(most, process.file_pages)
+  }
 
   rise = reading.processes.map(process => @rise_of(process)).max() else 0
   @peak = max(@peak, max(reading.total, @start.total + rise))

@@ -18,6 +18,13 @@ test "an earlier job's mark isn't blamed on this one" {
   expect meter.finish(alone(90, 400)) == Usage { before: 100, peak: 150, after: 90 }
 }
 
+test "a file that was mapped for a while isn't taken for a spike" {
+  var meter = Meter.new(alone(100, 100))
+  mapped = ProcessMemory { ..process(1, 100, 600), file_pages: 507 }
+  meter.add(Reading { total: 100, processes: [mapped] })
+  expect meter.finish(alone(100, 600)) == Usage { before: 100, peak: 100, after: 100 }
+}
+
 test "a new child's spike counts, but not what it shares with its parent" {
   forked = Reading { total: 101, processes: [process(1, 100, 100), process(2, 100, 130)] }
   var meter = Meter.new(alone(100, 100))
