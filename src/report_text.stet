@@ -30,7 +30,11 @@ fn kind_cells(row: KindRow) -> List<Text> {
 fn summary(report: Report) -> Text {
   statuses = Status.all.filter_map(status => {
     count = report.jobs.count(job => job.status == status)
-    if count == 0 and status is :running | :waiting { none } else { "{count} {status.name}" }
+    if count == 0 and status is :running | :waiting {
+      none
+    } else {
+      "{count.with_commas()} {status.name}"
+    }
   })
 
   var text = "{report.jobs.size.with_noun("job", "jobs")}: {statuses.join(", ")}\n"
@@ -42,7 +46,9 @@ fn summary(report: Report) -> Text {
   text.add("{report.restarts.size.with_noun("restart", "restarts")}\n")
   for reason in Reason.all {
     count = report.restarts.count(restart => restart.reason == reason)
-    if count > 0 { text.add("  {count} for: {reason.description}\n") }
+    if count > 0 {
+      text.add("  {count.with_commas()} for: {reason.description}\n")
+    }
   }
 
   text
