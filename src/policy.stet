@@ -60,5 +60,6 @@ pub fn decide(budget: Budget, worker: WorkerState, job: Estimate) -> Decision {
   frees_enough = worker.held - worker.fresh > budget.limit / 100
   if not prevents_overflow and not frees_enough { return :run }
 
-  :replace(if job.is_guess { :new_type } else if fits_fresh { :no_room } else { :oversized })
+  if worker.fresh + job.seen > budget.limit { return :replace(:oversized) }
+  :replace(if job.is_guess { :new_type } else { :no_room })
 }

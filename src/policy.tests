@@ -21,6 +21,11 @@ test "an oversized job gets a fresh worker, and then runs" {
   expect decide(budget, fresh, known(5000)) == :run
 }
 
+test "a type that has never completed is called oversized once it's been seen to be" {
+  expect decide(budget, used(300), guessed(5000)) == :replace(:new_type)
+  expect decide(budget, used(300), Estimate { ..guessed(5000), seen: 901 }) == :replace(:oversized)
+}
+
 test "a restart that would free next to nothing is only made to prevent an overflow" {
   expect decide(budget, used(110), known(each(850, 5000))) == :run
   expect decide(budget, used(111), known(850)) == :replace(:no_room)
