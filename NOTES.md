@@ -13,3 +13,21 @@
 5. No job is handed to a worker twice, whatever crashes. One that may have run is uncertain.
 6. A job that's expected to overflow a used worker, and to fit a fresh one, gets a fresh one.
 7. A worker with room for the next job is kept.
+
+## Other rules
+- Jobs run in the order that they were queued. The whole file is read and checked first, and one bad line or repeated id refuses all of it.
+- An id is a whole number or a string with no spaces, and `1` is the same id as `"1"`. Queuing an id again is ignored if its line is the same, and refuses the file if it isn't.
+- `--limit` counts in powers of 1,024.
+- Until a job of some type has completed, that type is expected to need as much as the largest of the last 20 jobs of any type.
+- A failed or uncertain job can raise its type's estimate, but never lowers it.
+- A restart that would free no more than 1% of the limit is skipped, unless it prevents an overflow.
+- Under `--oversized refuse`, a refused type stays refused until the limit is raised or the option is dropped, since none of its jobs run.
+- A worker that dies or isn't ready before its first job ends the run, and isn't tried again.
+- A worker may exit after an answer, in place of saying that it's ready. That costs a restart, and no job.
+- A worker that says that it's ready without having answered is replaced, and its job is uncertain. An answer for another id is logged and ignored.
+- A worker is retired by closing its input. SIGTERM follows after `--grace`, and SIGKILL after as long again. Whatever it started is killed when it exits.
+- The worker inherits a lock as descriptor 100.
+- A second run on a state folder that's in use exits with 3.
+- Signals within 250 ms of the first count as one. A run that got a signal prints its report, and then ends by that signal.
+- The report covers everything in the state folder, which is never trimmed. The exit code covers only this run's jobs, and one that a crash left uncertain.
+- Types are ranked by the total that their jobs left behind. Memory that a job frees counts against that, and a worker's warming up counts as a leak.
