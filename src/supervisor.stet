@@ -153,6 +153,9 @@ pub fn run(edit journal: Journal, budget: Budget) {
       and every Worker.stop() returned answer { answer is :gone }
   }
 
+  // So the claims on `run_job` cover every job that a worker gets.
+  claim never uses Worker.run except [run_job]
+
   // There are never more workers than waiting jobs.
   claim Worker.start.calls.size <= old (journal.ledger.jobs.size - journal.ledger.endings.size)
 
