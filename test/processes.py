@@ -26,26 +26,27 @@ def a_killed_wrapper_takes_its_worker_along_and_the_job_is_not_repeated():
 
 
 @case
-def no_worker_starts_while_one_outlives_its_wrapper():
-    jobs = [{"type": "t", "sleep": 120}, {"type": "t"}]
-    wrapper = start(jobs, "--limit", "1G")
-    wait_for("begin 0")
+def no_worker_starts_while_part_of_an_earlier_one_survives():
+    jobs = [{"type": "t", "daemon": True, "sleep": 120}, {"type": "t"}]
+    options = ["--limit", "1G", "--ready-timeout", "3s"]
+    wrapper = start(jobs, *options)
+    wait_for("daemon")
+    with open("events") as noted:
+        daemon = next(int(line.split()[0]) for line in noted if "daemon" in line)
 
-    # Pausing the process that watches the worker keeps it from cleaning up after the wrapper.
-    with open(f"/proc/{wrapper.pid}/task/{wrapper.pid}/children") as children:
-        watcher = int(children.read())
-    os.kill(watcher, signal.SIGSTOP)
+    # Killing the process that watches the worker leaves nobody to end the worker's daemon.
     try:
-        wrapper.kill()
-        wrapper.wait()
-        equal(run(jobs, "--limit", "1G", "--ready-timeout", "1s"), 3)
-        equal(events(), ["start", "begin 0"])
+        with open(f"/proc/{wrapper.pid}/task/{wrapper.pid}/children") as children:
+            os.kill(int(children.read()), signal.SIGKILL)
+        equal(wrapper.wait(timeout=100), 3)
+        equal(run(jobs, *options), 3)
+        equal(events(), ["start", "begin 0", "daemon"])
     finally:
-        os.kill(watcher, signal.SIGCONT)
+        os.kill(daemon, signal.SIGKILL)
 
     equal(run(jobs, "--limit", "1G"), 0)
     equal(statuses(), ["uncertain", "completed"])
-    equal(events(), ["start", "begin 0", "start", "begin 1", "end 1", "exit"])
+    equal(events(), ["start", "begin 0", "daemon", "start", "begin 1", "end 1", "exit"])
 
 
 @case

@@ -58,11 +58,20 @@ def do(job):
         os.kill(os.getpid(), signal.SIGKILL)
 
 
+def is_running(pid):
+    """An orphan that has exited stays in /proc as a zombie, for as long as init leaves it."""
+    try:
+        with open(f"/proc/{pid}/stat") as stat:
+            return stat.read().rsplit(")", 1)[1].split()[0] != "Z"
+    except (FileNotFoundError, ProcessLookupError):
+        return False
+
+
 def check_that_no_earlier_process_is_left():
     if os.path.exists("events"):
         with open("events") as events:
             pids = {line.split()[0] for line in events}
-        if any(os.path.exists(f"/proc/{pid}") for pid in pids):
+        if any(is_running(pid) for pid in pids):
             note("OVERLAP")
 
 
