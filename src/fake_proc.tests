@@ -17,3 +17,8 @@ pub fn status(parent: Int, anonymous: Int, file_pages: Int = 3, swapped: Int = 0
 pub fn rollup(share: Int) -> Text {
   "0-f [rollup]\nPss_Anon:  {share * 1024} kB\nPss_Shmem:  0 kB\nSwapPss:  0 kB\n"
 }
+
+// Returns a process's stat file. Its name is one that could be mistaken for more fields.
+pub fn stat(parent: Int, group: Int, started: Int, state: Str = "S", threads: Int = 1) -> Text {
+  "7 (a) Z 1 (b) {state} {parent} {group} 5 0 -1 0 0 0 0 0 0 0 0 0 20 0 {threads} 0 {started} 9\n"
+}

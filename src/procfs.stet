@@ -1,5 +1,6 @@
-// Reads the memory of a tree of processes from /proc. What counts is memory that the kernel can't
-// simply drop: anonymous and shared memory, in RAM or in swap, and not pages of mapped files.
+// Reads from /proc which processes are running, and the memory of a tree of them. What counts is
+// memory that the kernel can't simply drop: anonymous and shared memory, in RAM or in swap, and not
+// pages of mapped files.
 import io
 
 // Up to this much may be counted twice, to save the slow reading that finds what's shared.
@@ -10,6 +11,9 @@ pub data ProcessMemory { pid: Int, in_ram: Size, swapped: Size, file_pages: Size
 
 // `total` counts a page once, however many of the processes share it.
 pub data Reading { total: Size, processes: List<ProcessMemory> }
+
+// An ID can be reused, but with `started` it names one process, until the machine boots again.
+pub data ProcessEntry { pid: Int, started: Int, parent: Int, group: Int }
 
 type Status { memory: ProcessMemory, parent: Int, address_space_peak: Size }
 
@@ -102,3 +106,42 @@ pub fn read_descendants(ancestor: Int) -> Reading? {
   if sum - largest <= negligible_bytes { return Reading { total: sum, processes } }
   Reading { total: processes.sum(process => read_share(process.pid)), processes }
 }
+
+fn parse_stat(pid: Int, file: Str) -> ProcessEntry? {
+  // The fields follow the name, which is in parentheses and may have any characters.
+  fields = (try file.cut_last(')').1).words().list()
+
+  // A process whose first thread has exited shows as a zombie, though its others may be at work.
+  if (try fields.first()) is "Z" | "X" and (try (try fields.get(17)).to_int()) <= 1 { return none }
+  ProcessEntry {
+    pid,
+    started: try (try fields.get(19)).to_int(),
+    parent: try (try fields.get(1)).to_int(),
+    group: try (try fields.get(2)).to_int(),
+  }
+}
+
+// Returns none if the process has ended, even if nobody has collected its exit status.
+pub fn find_running(pid: Int) -> ProcessEntry? {
+  parse_stat(pid, read_entry("/proc/{pid}", "stat"))
+}
+
+// Lists the machine's processes, apart from any that /proc hides from this user.
+pub fn all_running() -> List<ProcessEntry> {
+  var found = List<ProcessEntry>(), listed = Set<Int>(), is_complete = false
+  while not is_complete {
+    is_complete = true
+    for pid in io.list_names("/proc").filter_map(name => name.to_int()) {
+      if not listed.add(pid) { continue }
+      entry = find_running(pid) catch io.Error { reason: :denied, .. } { continue }
+
+      // One that has ended since the listing may have left a child that isn't in it.
+      if entry is some(running) { found.push(running) } else { is_complete = false }
+    }
+  }
+
+  found
+}
+
+// Returns a text that's different each time that the machine boots.
+pub fn boot_id() -> Text { read_entry("/proc/sys/kernel/random", "boot_id").trim() }

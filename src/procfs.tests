@@ -1,5 +1,5 @@
 import system { FakeDisk }
-import ./fake_proc { rollup, status }
+import ./fake_proc { rollup, stat, status }
 
 with Fs, Disk, FileInfo, FileControl = FakeDisk.new()
 
@@ -51,4 +51,22 @@ test "a process that can't be read isn't taken to be empty" {
   put_worker("")
   Fs.denied = ["/proc/11/status"]
   expect total_mib() fails io.Error { reason: :denied, .. }
+}
+
+test "a process is running until its last thread has exited" {
+  put("11/stat", stat(parent: 10, group: 9, started: 500))
+  put("12/stat", stat(parent: 11, group: 9, started: 501, state: "Z"))
+  put("13/stat", stat(parent: 11, group: 13, started: 502, state: "Z", threads: 2))
+  put("meminfo", "")
+  expect find_running(each(12, 14)) is none
+  expect all_running() == [
+    ProcessEntry { pid: 11, started: 500, parent: 10, group: 9 },
+    ProcessEntry { pid: 13, started: 502, parent: 11, group: 13 },
+  ]
+}
+
+test "other users' hidden processes are passed over" {
+  for pid in [11, 12] { put("{pid}/stat", stat(parent: 10, group: 9, started: 500)) }
+  Fs.denied = ["/proc/11/stat"]
+  expect all_running().map(entry => entry.pid) == [12]
 }
