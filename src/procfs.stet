@@ -1,6 +1,7 @@
 // Reads from /proc which processes are running, and the memory of a tree of them. What counts is
 // memory that the kernel can't simply drop: anonymous and shared memory, in RAM or in swap, and not
 // pages of mapped files.
+import bytes { Bytes }
 import io
 
 // Up to this much may be counted twice, to save the slow reading that finds what's shared.
@@ -14,6 +15,8 @@ pub data Reading { total: Size, processes: List<ProcessMemory> }
 
 // An ID can be reused, but with `started` it names one process, until the machine boots again.
 pub data ProcessEntry { pid: Int, started: Int, parent: Int, group: Int }
+
+pub ProcessEntry is Bytes
 
 type Status { memory: ProcessMemory, parent: Int, address_space_peak: Size }
 
