@@ -1,7 +1,7 @@
 // These tests run the real main on a simulated machine, where the worker plays a script. The
 // scripts in test/ use real processes and real memory.
 import exec { Script, ScriptStep }
-import server/scenarios { CommandResult, run_command, start_command, wait, write_file }
+import server/scenarios { CommandResult, remove_file, run_command, start_command, wait, write_file }
 import ./fake_proc
 
 const job_a = `{"id":"a","type":"resize"}`
@@ -122,6 +122,43 @@ test "one signal lets the job finish, and a later one interrupts it" {
     wrapper.signal(:term)
     expect wrapper.wait_for_exit(1m) == 143 and Exec.calls.size == 1
     expect wrapper.stdout().contains(ending) and wrapper.stdout().contains("1 waiting")
+  })
+}
+
+// Process 11 is in every worker's tree, and from now on it outlives them.
+fn leave_survivor() {
+  write_file("/proc/11/stat", fake_proc.stat(10, 11, started: 500))
+}
+
+test "no worker starts while a process of the last one is left" {
+  with_tool(() => {
+    leave_survivor()
+    next_worker([:sleep(1s)])
+    next_worker_does("b")
+    first = run_command("{run_jobs} worker")
+    expect first.exit_code == 3 and first.stderr.contains("process 11 is still running")
+    second = run_command("{run_jobs} worker")
+    expect second.exit_code == 3 and second.stderr.contains("still running, as process 11")
+
+    third = start_command("{run_jobs} worker")
+    wait(30s)
+    expect Exec.calls.size == 1
+    remove_file("/proc/11/stat")
+    expect third.wait_for_exit(5s) == 0 and Exec.stdin_of(1) == "{job_b}\n"
+  })
+}
+
+test "a second signal ends the wait for a survivor" {
+  with_tool(() => {
+    leave_survivor()
+    next_worker([:sleep(1s)])
+    wrapper = start_command("{run_jobs} worker")
+    for _ in 0..2 {
+      wait(2s)
+      wrapper.signal(:term)
+    }
+
+    expect wrapper.wait_for_exit(1s) == 143 and Exec.calls.size == 1
   })
 }
 

@@ -12,11 +12,13 @@ import ./meter { Meter }
 import ./policy { Reason }
 import ./procfs
 import ./protocol
+import ./roster { Roster }
 import ./shutdown { Shutdown }
 import ./worker { Loss, Worker }
 import ./worker_lock
 
 const sample_interval = 5ms
+const survivor_interval = 100ms
 
 // The worker inherits its lock at this descriptor, clear of the low ones that scripts reuse.
 const lock_descriptor = 100
@@ -38,6 +40,7 @@ type Running {
   children: Children<Int>,
   watcher: Int?,
   lock: io.File,
+  roster: Roster,
   unread: streams.LineReader,
   is_ready: Bool = false,
   job_id: Text? = none,
@@ -105,9 +108,12 @@ fn Running.give_up(edit self, reason: Reason, detail: Str) {
 
 fn Running.reading(self) -> procfs.Reading? { procfs.read_descendants(try @watcher) }
 
-// A failed reading is no reason to interrupt a job. If it lasts, `inspect` reports it afterward.
-fn Running.try_reading(self) -> procfs.Reading? {
-  @reading() catch _ { none }
+// Takes a reading, and keeps the roster up to date. A failure of either is no reason to interrupt a
+// job. If it lasts, `inspect` reports it afterward.
+fn Running.try_reading(edit self) -> procfs.Reading? {
+  reading = try (@reading() catch _ { none })
+  @roster.note(reading.pids()) catch _ {}
+  reading
 }
 
 // Listens until the worker is ready or lost, and samples its memory meanwhile.
@@ -120,7 +126,7 @@ fn Running.wait_until_ready(edit self, settings: Settings, edit meter: Meter?) {
     if is_working and @job_id is none { since = now }
     if @is_ready or @loss is not none or now < next_sample { continue }
 
-    if edit meter is some(running) and @try_reading() is some(reading) { running.add(reading) }
+    if @try_reading() is some(reading) and edit meter is some(running) { running.add(reading) }
 
     // Reading a large tree is slow, and holds the worker up, so it gets a fifth of the time at
     // most.
@@ -143,10 +149,16 @@ fn Running.wait_until_ready(edit self, settings: Settings, edit meter: Meter?) {
 }
 
 fn Running.inspect(edit self) -> Worker.inspect {
+  // A worker only counts as fit for a job once its processes are on the roster.
+  claim if result is :holds(_) { last Roster.note returned _ }
+
   if @loss is none { @listen(0s) }
   if @loss is some(loss) { return :lost(loss) }
   reading = @reading() catch e { return :unreadable("{e}") }
-  if reading is some(found) { return :holds(found.total) }
+  if reading is some(found) {
+    @roster.note(found.pids()) catch e { return :unreadable("{e}") }
+    return :holds(found.total)
+  }
 
   // It's exiting, unless /proc hides it.
   deadline = Clock.monotonic() + 5s
@@ -158,9 +170,34 @@ pub type WorkerProcess { settings: Settings, running: Running? = none }
 
 pub fn WorkerProcess.new(take settings: Settings) -> WorkerProcess { WorkerProcess { settings } }
 
+// Returns the IDs of a worker's processes that are still running after `time`.
+fn wait_for_survivors(edit roster: Roster, time: Duration) -> List<Int> {
+  deadline = Clock.monotonic() + time
+  loop {
+    left = roster.find_survivors()
+    if left.is_empty() or Clock.monotonic() >= deadline or Shutdown.urgency() is :now {
+      return left
+    }
+
+    if tasks.sleep(survivor_interval) is not :woke { return left }
+  }
+}
+
 fn launch(settings: Settings) -> Running {
+  // No worker starts while another has the lock, or has a process left.
+  claim before exec.start(_, _) {
+    (any worker_lock.acquire returned lock { lock is not none })
+      and last Roster.find_survivors returned left
+      and left.is_empty()
+  }
+
   lock = worker_lock.acquire(settings.state_folder, settings.ready_timeout)
     else fail error.other("an earlier worker is still running")
+  var roster = Roster.open(settings.state_folder)
+  if wait_for_survivors(edit roster, settings.ready_timeout).first() is some(pid) {
+    fail error.other("an earlier worker is still running, as process {pid}")
+  }
+
   :ok(lock_copy) = Exec.from_file(lock.handle, 0) else fail error.other("can't pass it its lock")
   options = exec.Start {
     input: :pipe,
@@ -177,10 +214,11 @@ fn launch(settings: Settings) -> Running {
     :failed(cause) => fail error.other("{cause}")
   }
 
+  roster.note([Exec.pid(child)])
   watcher = procfs.parent_of(Exec.pid(child))
   var children = Children<Int>.new(0)
   _ = children.add(key, :started(child), stop: exec.StopOptions { grace: settings.grace })
-  Running { children, watcher, lock, unread: streams.LineReader.new(system.no_limit) }
+  Running { children, watcher, lock, roster, unread: streams.LineReader.new(system.no_limit) }
 }
 
 pub WorkerProcess is Worker {
@@ -192,7 +230,7 @@ pub WorkerProcess is Worker {
     match running.inspect() {
       :holds(held) => :ready(held)
       :lost(loss) => :failed(loss.detail)
-      :unreadable(why) => :failed("can't read its memory: {why}")
+      :unreadable(why) => :failed("can't keep track of it: {why}")
       :timed_out | :canceled | :malformed => panic("only a call through the port gives these")
     }
   }
@@ -218,10 +256,24 @@ pub WorkerProcess is Worker {
   }
 
   fn stop(edit self) -> Worker.stop {
+    claim if result is :gone and old @running is not none {
+      last Roster.find_survivors returned left and left.is_empty()
+    }
+
     var running = @running.take() else return :gone
     running.children.close(key)
     if running.exit is none { running.children.set_time_limit(key, @settings.grace) }
     running.wait_for_exit()
-    if running.exit?.stop_result is some(:timed_out) { :still_running } else { :gone }
+    if running.exit?.stop_result is some(:timed_out) { return :still_running }
+
+    // The exit only covers the whole tree if the watcher lived to end it.
+    left = wait_for_survivors(edit running.roster, @settings.ready_timeout) catch e {
+      Log.line("retire: can't look for the worker's processes: {e}")
+      return :still_running
+    }
+
+    pid = left.first() else return :gone
+    Log.line("retire: the worker's process {pid} is still running")
+    :still_running
   }
 }

@@ -20,6 +20,8 @@ pub ProcessEntry is Bytes
 
 type Status { memory: ProcessMemory, parent: Int, address_space_peak: Size }
 
+pub fn Reading.pids(self) -> List<Int> { @processes.map(process => process.pid) }
+
 fn ProcessMemory.held(self) -> Size { @in_ram + @swapped }
 
 // Finds a line such as "VmSwap:   12 kB", and returns the part after the colon.

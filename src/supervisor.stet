@@ -13,7 +13,7 @@ WorkerError is Shown {
   fn text(self) -> Text {
     match self {
       :cannot_start(why) => "the worker didn't start: {why}"
-      :cannot_measure(why) => "can't read the worker's memory: {why}"
+      :cannot_measure(why) => "can't keep track of the worker: {why}"
       :cannot_stop => "the worker can't be stopped, so no other was started"
     }
   }

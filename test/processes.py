@@ -36,8 +36,7 @@ def no_worker_starts_while_part_of_an_earlier_one_survives():
 
     # Killing the process that watches the worker leaves nobody to end the worker's daemon.
     try:
-        with open(f"/proc/{wrapper.pid}/task/{wrapper.pid}/children") as children:
-            os.kill(int(children.read()), signal.SIGKILL)
+        os.kill(watcher_of(wrapper), signal.SIGKILL)
         equal(wrapper.wait(timeout=100), 3)
         equal(run(jobs, *options), 3)
         equal(events(), ["start", "begin 0", "daemon"])

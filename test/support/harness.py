@@ -17,6 +17,19 @@ def case(test):
     os.chdir("..")
 
 
+def case_for_each(values):
+    """Runs a test once for each value, in a folder of its own."""
+
+    def run_all(test):
+        for at, value in enumerate(values):
+            os.mkdir(f"{test.__name__}_{at}")
+            os.chdir(f"{test.__name__}_{at}")
+            test(value)
+            os.chdir("..")
+
+    return run_all
+
+
 def start(jobs, *options, worker=WORKER, **popen):
     """Starts a run. Each job's id is its position."""
     with open("jobs", "w") as file:
@@ -28,6 +41,12 @@ def start(jobs, *options, worker=WORKER, **popen):
 
 def run(jobs, *options, worker=WORKER):
     return start(jobs, *options, worker=worker).wait(timeout=100)
+
+
+def watcher_of(wrapper):
+    """Returns the ID of the process that watches the worker, which is the wrapper's only child."""
+    with open(f"/proc/{wrapper.pid}/task/{wrapper.pid}/children") as children:
+        return int(children.read())
 
 
 def report():

@@ -42,6 +42,13 @@ def linger():
     time.sleep(120)
 
 
+def await_release():
+    note("waiting")
+    deadline = time.monotonic() + 120
+    while not os.path.exists("release") and time.monotonic() < deadline:
+        time.sleep(0.01)
+
+
 def do(job):
     if job.get("daemon"):
         os.waitpid(in_fork(lambda: in_fork(linger)), 0)
@@ -54,6 +61,10 @@ def do(job):
         os.waitpid(in_fork(lambda: borrow(job["borrow_in_fork"], 1)), 0)
     for _ in range(job.get("spawn", 0)):
         subprocess.run(["true"])
+    if job.get("await_release"):
+        await_release()
+    if job.get("helper"):
+        subprocess.Popen([sys.executable, __file__, "helper"])
     if job.get("die"):
         os.kill(os.getpid(), signal.SIGKILL)
 
@@ -74,6 +85,11 @@ def check_that_no_earlier_process_is_left():
         if any(is_running(pid) for pid in pids):
             note("OVERLAP")
 
+
+if sys.argv[1:] == ["helper"]:
+    time.sleep(2)
+    note("helper done")
+    sys.exit()
 
 check_that_no_earlier_process_is_left()
 note("start")
