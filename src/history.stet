@@ -16,9 +16,16 @@ fn Recent.largest(self) -> Size {
   @growths.max() else 0
 }
 
-fn Recent.add(edit self, growth: Size) {
-  claim @growths.last() == growth
+fn Recent.add(edit self, growth: Size, is_completed: Bool) {
+  claim if is_completed or growth > (old self).largest() {
+    @growths.last() == growth
+  } else {
+    self == old self
+  }
 
+  // A job that failed or died may have stopped short of its peak. A burst of those mustn't push
+  // the real figures out, so one only counts if it raises them.
+  if not is_completed and growth <= @largest() { return }
   if @growths.size >= window { _ = @growths.remove(0) }
   @growths.push(growth)
 }
@@ -41,12 +48,15 @@ pub fn History.learn(edit self, kind: Str, growth: Size, is_completed: Bool) {
   // The next job of a type is never expected to need less than the last one did.
   claim @estimate(kind).seen >= growth
 
-  edit known = @by_kind.get_or_insert(kind, KindHistory {})
+  // A job that didn't complete lowers no type's estimate.
+  claim if not is_completed {
+    every other: Text {
+      @estimate(other).expected >= (old self).estimate(other).expected
+    }
+  }
 
-  // A job that failed or died may have stopped short of its peak. A burst of those mustn't push
-  // the real figures out, so one only counts if it raises them.
-  if not is_completed and growth <= known.recent.largest() { return }
-  known.recent.add(growth)
+  edit known = @by_kind.get_or_insert(kind, KindHistory {})
+  known.recent.add(growth, is_completed)
   known.has_completed = known.has_completed or is_completed
-  @all_kinds.add(growth)
+  @all_kinds.add(growth, is_completed)
 }

@@ -32,3 +32,11 @@ test "a type that has never completed is taken to be as hungry as any recent job
   history.learn("new", 3, false)
   expect history.estimate("new") == Estimate { seen: 3, expected: 90, is_guess: true }
 }
+
+test "a job that stops early doesn't push the largest job out of its type's guess" {
+  var history = History.new()
+  history.learn("resize", 900, true)
+  for _ in 0..19 { history.learn("mail", 10, true) }
+  history.learn("new", 3, false)
+  expect history.estimate("new").expected == 900
+}
