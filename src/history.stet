@@ -8,10 +8,45 @@ const window = 20
 // completed, `expected` is a guess, which may be higher.
 pub data Estimate { seen: Size, expected: Size, is_guess: Bool } where seen <= expected
 
+// One job that was measured. Only the claims keep these.
+pub data Sample { kind: Text, growth: Size, is_completed: Bool }
+
+// The growths of the last 20 of these jobs that count. One that didn't complete only counts if it's
+// larger than those before it.
+pub spec fn counted(samples: [Sample]) -> [Size] {
+  claim result.size <= 20
+  claim every growth in result {
+    any sample in samples { sample.growth == growth }
+  }
+
+  last = samples.last() else return []
+  earlier = counted(samples[..samples.size - 1])
+  if not last.is_completed and last.growth <= most(earlier) { return earlier }
+  (if earlier.size == 20 { earlier[1..] } else { earlier }) + [last.growth]
+}
+
+pub spec fn most(growths: [Size]) -> Size { growths.max() else 0 }
+
+pub spec fn of_kind(samples: [Sample], kind: Str) -> [Sample] {
+  samples.filter(sample => sample.kind == kind)
+}
+
+spec fn has_completed(samples: [Sample]) -> Bool { samples.any(sample => sample.is_completed) }
+
+// What a type's estimate has to be, after these jobs.
+pub spec fn is_estimate_for(estimate: Estimate, kind: Str, samples: [Sample]) -> Bool {
+  own = of_kind(samples, kind)
+  estimate.seen == most(counted(own))
+    and estimate.is_guess == not has_completed(own)
+    and estimate.expected
+      == if estimate.is_guess { max(estimate.seen, most(counted(samples))) } else { estimate.seen }
+}
+
 type Recent { growths: List<Size> = [] }
 
 fn Recent.largest(self) -> Size {
   claim every growth in @growths { growth <= result }
+  claim result == most(@growths)
 
   @growths.max() else 0
 }
@@ -32,11 +67,33 @@ fn Recent.add(edit self, growth: Size, is_completed: Bool) {
 
 type KindHistory { recent: Recent = Recent {}, has_completed: Bool = false }
 
-pub type History { by_kind: Map<Text, KindHistory>, all_kinds: Recent }
+pub type History {
+  by_kind: Map<Text, KindHistory>,
+  all_kinds: Recent,
+  pub readonly samples: ProofOnly<List<Sample>>,
+}
+  claim @all_kinds.growths == counted(@samples)
+  claim every kind: Text {
+    own = of_kind(@samples, kind)
+    if @by_kind.get(kind) is some(known) {
+      known.recent.growths == counted(own) and known.has_completed == has_completed(own)
+    } else {
+      own.is_empty()
+    }
+  }
 
-pub fn History.new() -> History { History { by_kind: Map(), all_kinds: Recent {} } }
+pub fn History.new() -> History {
+  claim result.samples.is_empty()
+
+  History { by_kind: Map(), all_kinds: Recent {}, samples: proof_only([]) }
+}
 
 pub fn History.estimate(self, kind: Str) -> Estimate {
+  claim is_estimate_for(result, kind, @samples)
+
+  // An estimate is never made up: some job has really needed that much.
+  claim result.expected == 0 or any sample in @samples { sample.growth == result.expected }
+
   guess = @all_kinds.largest()
   known = @by_kind.get(kind) else return Estimate { seen: 0, expected: guess, is_guess: true }
   seen = known.recent.largest()
@@ -45,6 +102,8 @@ pub fn History.estimate(self, kind: Str) -> Estimate {
 }
 
 pub fn History.learn(edit self, kind: Str, growth: Size, is_completed: Bool) {
+  claim @samples == old @samples + [Sample { kind, growth, is_completed }]
+
   // The next job of a type is never expected to need less than the last one did.
   claim @estimate(kind).seen >= growth
 
@@ -59,4 +118,5 @@ pub fn History.learn(edit self, kind: Str, growth: Size, is_completed: Bool) {
   known.recent.add(growth, is_completed)
   known.has_completed = known.has_completed or is_completed
   @all_kinds.add(growth, is_completed)
+  @samples = proof_only(@samples + [Sample { kind, growth, is_completed }])
 }

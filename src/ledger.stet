@@ -1,7 +1,7 @@
 // What has happened to every job. Jobs run in the order that they were queued, so the ledger is a
 // list of jobs, and a list of endings for the first of them.
 import bytes { Bytes }
-import ./history { History }
+import ./history { History, Sample }
 import ./jobs { Job }
 import ./policy { Reason }
 
@@ -23,6 +23,17 @@ pub type Event =
 
 pub Event is Bytes { is_saved = true }
 
+// What the history is taught by the jobs that have ended: each one's own type and growth.
+spec fn samples_of(jobs: [Job], endings: [Ending]) -> [Sample] {
+  ending = endings.last() else return []
+  at = endings.size - 1
+  earlier = samples_of(jobs, endings[..at])
+  usage = ending.usage else return earlier
+  job = jobs.get(at) else return earlier
+  is_completed = ending.outcome is :completed
+  earlier + [Sample { kind: job.kind, growth: usage.peak - usage.before, is_completed }]
+}
+
 pub type Ledger {
   pub readonly jobs: List<Job>,
   pub readonly endings: List<Ending>,
@@ -37,6 +48,7 @@ pub type Ledger {
   // Each id has one position, so no two jobs have the same id.
   claim every at, job in @jobs { @positions.get(job.id) == at }
   claim every _, at in @positions { at < @jobs.size }
+  claim @history.samples == samples_of(@jobs, @endings)
 
 pub fn Ledger.new() -> Ledger {
   Ledger {
