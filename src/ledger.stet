@@ -70,6 +70,13 @@ pub fn Ledger.find(self, id: Str) -> read Job? { @jobs[try @positions.get(id)] }
 fn Ledger.is_current(self, id: Str) -> Bool { @current() is some(job) and job.id == id }
 
 pub fn Ledger.allows(self, event: Event) -> Bool {
+  // A job that has ended can't be handed over or ended again, and nor can one be handed over twice.
+  claim if result and event is :handed_over(id) | :ended(id, _) {
+    every job in @jobs[..@endings.size] { job.id != id }
+  }
+
+  claim if @is_handed_over and event is :handed_over(_) { not result }
+
   match event {
     :queued(_) => true
     :worker_started(_) => not @is_handed_over
@@ -79,8 +86,29 @@ pub fn Ledger.allows(self, event: Event) -> Bool {
   }
 }
 
+// Whether `now` is `was` with this one event added.
+pub spec fn follows(now: Ledger, was: Ledger, event: Event) -> Bool {
+  has_jobs = if event is :queued(added) {
+    was.jobs.is_prefix_of(now.jobs)
+      and (every job in added { now.positions.has(job.id) })
+      and (every job in now.jobs[was.jobs.size..] { added.has(job) })
+  } else {
+    now.jobs == was.jobs
+  }
+
+  has_jobs
+    and now.endings
+      == (if event is :ended(_, ending) { was.endings + [ending] } else { was.endings })
+    and now.is_handed_over
+      == (event is :handed_over(_) or (was.is_handed_over and event is :queued(_)))
+    and now.workers == was.workers + (if event is :worker_started(_) { 1 } else { 0 })
+    and now.restarts
+      == (if event is :worker_started(some(cause)) { was.restarts + [cause] } else { was.restarts })
+}
+
 pub fn Ledger.apply(edit self, event: Event) {
   require @allows(event)
+  claim follows(self, old self, event)
 
   // No job is dropped, and no ending is changed.
   claim @jobs.size >= old @jobs.size and @jobs[..old @jobs.size] == old @jobs

@@ -169,6 +169,21 @@ test "there's no report for a folder that no run has used" {
   })
 }
 
+test "an id that was used for another job refuses the whole file" {
+  with_tool(() => {
+    next_worker_does("a")
+    write_file("jobs", job_a)
+    expect run_command("{run_jobs} worker").exit_code == 0
+    write_file("jobs", "{job_b}\n{job_a.replace("resize", "crop")}")
+    expect run_command("{run_jobs} worker") == CommandResult {
+      exit_code: 2,
+      stderr: "retire: the id a was already used for a different job\n",
+    }
+
+    expect run_command("report --state state").stdout.contains("1 job: 1 completed")
+  })
+}
+
 test "bad input is refused before any job runs" {
   with_tool(() => {
     write_file("jobs", "{job_a}\nnonsense\n")
