@@ -1,8 +1,8 @@
 // Takes the waiting jobs to one worker after another.
 import printf
 import ./journal { Journal }
-import ./ledger { Ending, Outcome, Restart, Usage }
-import ./policy { Budget, WorkerState }
+import ./ledger { Ending, Ledger, Outcome, Restart, Usage }
+import ./policy { Budget, Decision, WorkerState }
 import ./shutdown { Shutdown }
 import ./worker { Loss, Worker }
 
@@ -31,6 +31,16 @@ fn lost_contact() -> Loss {
   Loss { reason: :worker_died, detail: "contact with it was lost" }
 }
 
+spec fn is_ending_for(ending: Ending, answer: Worker.run, limit: Size) -> Bool {
+  is_as_reported = match answer {
+    :answered(outcome, usage) => ending.outcome == outcome and ending.usage == usage
+    :lost(_, usage) => ending.outcome is :uncertain(_) and ending.usage == usage
+    :timed_out | :canceled | :malformed => ending.outcome is :uncertain(_) and ending.usage is none
+  }
+
+  is_as_reported and ending.is_over_limit == (ending.usage is some(usage) and usage.peak > limit)
+}
+
 // Runs the current job and records its ending. Returns a Loss if the worker didn't answer.
 fn run_job(edit journal: Journal, limit: Size) -> Loss? {
   require journal.ledger.current() is not none and not journal.ledger.is_handed_over
@@ -39,6 +49,16 @@ fn run_job(edit journal: Journal, limit: Size) -> Loss? {
   claim Worker.run.calls.size <= 1
   claim before Worker.run(job) {
     last Journal.record(_, event) returned _ and event == :handed_over(job.id)
+  }
+
+  // The worker gets the first job that hasn't ended.
+  claim before Worker.run(job) { (old journal).ledger.current() == job }
+
+  // The ending is what the worker reported, with the memory that was measured.
+  claim if succeeds {
+    journal.ledger.endings.last() is some(ending)
+      and last Worker.run returned answer
+      and is_ending_for(ending, answer, limit)
   }
 
   // Only the worker's own answer makes a job completed or failed.
@@ -53,6 +73,10 @@ fn run_job(edit journal: Journal, limit: Size) -> Loss? {
   claim if succeeds {
     journal.ledger.endings.size == old journal.ledger.endings.size + 1
       and not journal.ledger.is_handed_over
+  }
+
+  claim if succeeds {
+    last Worker.run returned answer and (result is none) == (answer is :answered(_, _))
   }
 
   claim journal.ledger.jobs == old journal.ledger.jobs
@@ -70,6 +94,39 @@ fn run_job(edit journal: Journal, limit: Size) -> Loss? {
   loss
 }
 
+// Whether the policy gives this decision for the next job, from that job's own type and from what
+// the worker was last found to hold.
+spec fn is_decided(decision: Decision, ledger: Ledger, budget: Budget, fresh: Size) -> Bool {
+  ledger.current() is some(job)
+    and last Worker.inspect returned answer
+    and answer is :holds(held)
+    and decision == policy.decide(
+      budget,
+      WorkerState { fresh, held, has_had_job: Worker.run called },
+      ledger.history.estimate(job.kind),
+    )
+}
+
+spec fn is_worker_lost(reason: policy.Reason) -> Bool {
+  (last Worker.inspect returned state and state is :lost(loss) and loss.reason == reason)
+    or (last run_job returned outcome and outcome is some(loss) and loss.reason == reason)
+}
+
+// Fails the current job without running it.
+fn refuse_job(edit journal: Journal, why: Str) {
+  require journal.ledger.current() is not none and not journal.ledger.is_handed_over
+
+  claim if succeeds {
+    journal.ledger.endings.size == old journal.ledger.endings.size + 1
+      and not journal.ledger.is_handed_over
+  }
+
+  claim journal.ledger.jobs == old journal.ledger.jobs
+
+  id = journal.ledger.jobs[journal.ledger.endings.size].id
+  journal.record(:ended(id, Ending { outcome: :failed(why) }))
+}
+
 // Gives jobs to a worker that has just started. Returns why the next job needs another worker, or
 // none if the run is over.
 fn feed(edit journal: Journal, budget: Budget, fresh: Size) -> Restart? {
@@ -77,6 +134,27 @@ fn feed(edit journal: Journal, budget: Budget, fresh: Size) -> Restart? {
 
   // A job only runs where the policy has said that it may.
   claim before run_job(_, _) { last policy.decide returned :run }
+
+  // The policy is asked about this job, and about the worker as it's been since the last one.
+  claim before run_job(now, limit) {
+    is_decided(:run, now.ledger, budget, fresh) and limit == budget.limit
+  }
+
+  claim before policy.decide(_, _, _) {
+    after Worker.run returned _ { Worker.inspect called }
+  }
+
+  // A job only ends by running, or by being refused where the policy has said so.
+  claim never uses Journal.record except [run_job, refuse_job]
+  claim before refuse_job(now, _) { is_decided(:refuse, now.ledger, budget, fresh) }
+
+  // A worker is kept unless it's lost or the policy says to replace it, and that's the reason
+  // given.
+  claim if succeeds and result is some(restart) {
+    journal.ledger.current()?.id == restart.before_job
+      and (is_decided(:replace(restart.reason), journal.ledger, budget, fresh)
+        or is_worker_lost(restart.reason))
+  }
 
   // A worker is only replaced between jobs, and only once it has seen a job to its end.
   claim if succeeds { not journal.ledger.is_handed_over }
@@ -91,6 +169,8 @@ fn feed(edit journal: Journal, budget: Budget, fresh: Size) -> Restart? {
   loop {
     invariant journal.ledger.endings.size
       >= old journal.ledger.endings.size + (if has_had_job { 1 } else { 0 })
+    invariant has_had_job == Worker.run called
+    invariant if loss is some(known) { last run_job returned outcome and outcome == known }
 
     job = journal.ledger.current() else return none
     if is_asked_to_stop() { return none }
@@ -115,7 +195,7 @@ fn feed(edit journal: Journal, budget: Budget, fresh: Size) -> Restart? {
       :refuse => {
         why =
           "not run: {size(fresh)} fresh + {size(estimate.seen)} seen, limit {size(budget.limit)}"
-        journal.record(:ended(job.id, Ending { outcome: :failed(why) }))
+        refuse_job(edit journal, why)
       }
       :replace(reason) => {
         detail =
@@ -132,6 +212,11 @@ fn start_and_feed(edit journal: Journal, budget: Budget, cause: Restart?) -> Res
   // The caller stops the worker, and by then no job is outstanding.
   claim Worker.stop never called
   claim if succeeds { not journal.ledger.is_handed_over }
+  claim Worker.start.calls.size == 1
+  claim journal.ledger.jobs == old journal.ledger.jobs
+  claim if succeeds and result is not none {
+    journal.ledger.endings.size > old journal.ledger.endings.size
+  }
 
   fresh = match Worker.start() {
     :ready(held) => held
@@ -166,6 +251,7 @@ pub fn run(edit journal: Journal, budget: Budget) {
   while journal.ledger.current() is not none and not is_asked_to_stop() {
     invariant Worker.start.calls.size
       <= journal.ledger.endings.size - old journal.ledger.endings.size
+    invariant journal.ledger.jobs == old journal.ledger.jobs
 
     cause = start_and_feed(edit journal, budget, cause) catch e {
       _ = Worker.stop()
