@@ -10,6 +10,7 @@ import sockets
 import system
 import ./jobs { Job }
 import ./journal { Journal }
+import ./ledger
 import ./policy { Budget }
 import ./process { WorkerProcess }
 import ./report { Report }
@@ -67,6 +68,14 @@ MemoryLimit is FromText {
   }
 }
 
+// So the supervisor's claims cover every worker and job, and the journal's cover every change.
+claim never uses Worker.start except [supervisor.run]
+claim never uses Worker.run except [supervisor.run]
+claim never uses Worker.stop except [supervisor.run]
+claim never uses exec.start except [process.launch]
+claim never uses ledger.Ledger.apply except [Journal.record, journal.replay]
+claim never uses Journal.record except [Journal.open, Journal.enqueue, supervisor.run]
+
 const some_job_went_wrong: u8 = 1
 const bad_input: u8 = 2
 const could_not_go_on: u8 = 3
@@ -103,6 +112,13 @@ fn supervise(edit opened: Journal, budget: Budget, worker_settings: process.Sett
 }
 
 fn run(command: Command, options: RunOptions) -> u8 {
+  claim supervisor.run.calls.size <= 1
+  claim before supervisor.run(_, budget) {
+    budget.limit == options.limit.bytes
+      and budget.margin == options.margin
+      and budget.oversized == options.oversized
+  }
+
   var added = List<Job>()
   if options.jobs is some(file) {
     added = read_jobs(file) catch e { return complain(bad_input, e.message) }

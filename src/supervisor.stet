@@ -80,6 +80,7 @@ fn run_job(edit journal: Journal, limit: Size) -> Loss? {
   }
 
   claim journal.ledger.jobs == old journal.ledger.jobs
+  claim journal.ledger.restarts == old journal.ledger.restarts
 
   job = journal.ledger.jobs[journal.ledger.endings.size]
   journal.record(:handed_over(job.id))
@@ -122,6 +123,7 @@ fn refuse_job(edit journal: Journal, why: Str) {
   }
 
   claim journal.ledger.jobs == old journal.ledger.jobs
+  claim journal.ledger.restarts == old journal.ledger.restarts
 
   id = journal.ledger.jobs[journal.ledger.endings.size].id
   journal.record(:ended(id, Ending { outcome: :failed(why) }))
@@ -164,11 +166,29 @@ fn feed(edit journal: Journal, budget: Budget, fresh: Size) -> Restart? {
 
   claim if succeeds and result is none { is_over(journal) or is_asked_to_stop returned true }
   claim journal.ledger.jobs == old journal.ledger.jobs
+  claim journal.ledger.restarts == old journal.ledger.restarts
+
+  // A worker that was lost gets no more jobs.
+  claim before run_job(_, _) {
+    every run_job returned loss { loss is none }
+  }
+
+  // It only gives up if the journal fails, or the worker can't be measured or is lost before a job.
+  claim if fails {
+    Journal.record failed _
+      or (last Worker.inspect returned state
+        and state is not :holds(_)
+        and (state is not :lost(_) or Worker.run never called))
+  }
 
   var has_had_job = false, loss: Loss? = none
   loop {
     invariant journal.ledger.endings.size
       >= old journal.ledger.endings.size + (if has_had_job { 1 } else { 0 })
+    invariant if loss is none {
+      every run_job returned outcome { outcome is none }
+    }
+
     invariant has_had_job == Worker.run called
     invariant if loss is some(known) { last run_job returned outcome and outcome == known }
 
@@ -218,6 +238,28 @@ fn start_and_feed(edit journal: Journal, budget: Budget, cause: Restart?) -> Res
     journal.ledger.endings.size > old journal.ledger.endings.size
   }
 
+  // The policy gets the user's budget, and what this worker held at its start.
+  claim before feed(_, given, fresh) {
+    given == budget and last Worker.start returned answer and answer == :ready(fresh)
+  }
+
+  claim if succeeds { last feed returned next and next == result }
+  claim if fails {
+    feed failed _
+      or Journal.record failed _
+      or (last Worker.start returned answer and answer is not :ready(_))
+  }
+
+  // The ledger gains this restart, and no other.
+  claim if succeeds {
+    journal.ledger.restarts
+      == if cause is some(restart) {
+        old journal.ledger.restarts + [restart]
+      } else {
+        old journal.ledger.restarts
+      }
+  }
+
   fresh = match Worker.start() {
     :ready(held) => held
     :failed(why) => fail WorkerError.cannot_start(why)
@@ -240,6 +282,24 @@ pub fn run(edit journal: Journal, budget: Budget) {
 
   // So the claims on `run_job` cover every job that a worker gets.
   claim never uses Worker.run except [run_job]
+
+  // Each worker but the first is started because `feed` asked for one, and for the reason it gave.
+  claim never uses Worker.start except [start_and_feed]
+  claim before start_and_feed(_, given, cause) {
+    given == budget
+      and if start_and_feed called {
+        cause is not none and last start_and_feed returned asked and asked == cause
+      } else {
+        cause is none
+      }
+  }
+
+  // A worker is only stopped once it has been fed, and nothing else is recorded.
+  claim before Worker.stop() { Worker.stop.calls.size < start_and_feed.calls.size }
+  claim never uses Journal.record except [start_and_feed]
+  claim if fails {
+    start_and_feed failed _ or (last Worker.stop returned answer and answer is not :gone)
+  }
 
   // There are never more workers than waiting jobs.
   claim Worker.start.calls.size <= old (journal.ledger.jobs.size - journal.ledger.endings.size)
