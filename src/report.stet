@@ -1,7 +1,7 @@
 // The report on a ledger, as data. src/report_text.stet lays it out for people.
 import json { Json }
 import ./journal
-import ./ledger { Ledger, Outcome }
+import ./ledger { Ending, Ledger, Outcome }
 import ./policy { Reason }
 
 // A job is only waiting or running until a run has got to the end of it.
@@ -92,6 +92,25 @@ spec fn is_status_of(status: Status, outcome: Outcome) -> Bool {
   }
 }
 
+spec fn is_unmeasured(row: JobRow) -> Bool {
+  row.peak_bytes is none and row.growth_bytes is none and row.left_bytes is none
+}
+
+spec fn has_figures_of(row: JobRow, ending: Ending) -> Bool {
+  if row.over_limit != ending.is_over_limit { return false }
+  usage = ending.usage else return is_unmeasured(row)
+  has_left = if usage.after is some(after) {
+    row.left_bytes is some(left) and usage.before + left == after
+  } else {
+    row.left_bytes is none
+  }
+
+  has_left
+    and row.peak_bytes == usage.peak
+    and row.growth_bytes is some(growth)
+    and usage.before + growth == usage.peak
+}
+
 pub fn Report.of(ledger: Ledger, is_worker_alive: Bool) -> Report {
   // Each job is listed once, and one that has ended is listed as it ended.
   claim result.jobs.size == ledger.jobs.size
@@ -101,6 +120,35 @@ pub fn Report.of(ledger: Ledger, is_worker_alive: Bool) -> Report {
   }
 
   claim every at, ending in ledger.endings { is_status_of(result.jobs[at].status, ending.outcome) }
+
+  // One that hasn't ended is waiting, unless it was handed over. Then it's running while there's a
+  // worker, and otherwise uncertain, as the next run will record it.
+  claim every at in ledger.endings.size..ledger.jobs.size {
+    result.jobs[at].status
+      == if at > ledger.endings.size or not ledger.is_handed_over {
+        :waiting
+      } else if is_worker_alive {
+        :running
+      } else {
+        :uncertain
+      }
+  }
+
+  // Each job has its own type and figures, and one that hasn't ended has no figures.
+  claim every at, row in result.jobs { row.kind == ledger.jobs[at].kind }
+  claim every at, ending in ledger.endings { has_figures_of(result.jobs[at], ending) }
+  claim every row in result.jobs[ledger.endings.size..] {
+    is_unmeasured(row) and not row.over_limit
+  }
+
+  // Each restart is listed once, in order, with its reason.
+  claim result.workers == ledger.workers and result.restarts.size == ledger.restarts.size
+  claim every at, restart in ledger.restarts {
+    row = result.restarts[at]
+    row.before_job == restart.before_job
+      and row.reason == restart.reason
+      and row.detail == restart.detail
+  }
 
   jobs = List.filled_by(ledger.jobs.size, at => job_row(ledger, at, is_worker_alive))
   restarts = ledger.restarts.map(each => {
