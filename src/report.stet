@@ -69,9 +69,38 @@ fn job_row(ledger: Ledger, at: Size, is_worker_alive: Bool) -> JobRow {
   row
 }
 
+spec fn is_counted_for(job: JobRow, kind: Str) -> Bool {
+  job.kind == kind and job.growth_bytes is not none and job.left_bytes is not none
+}
+
+spec fn has_totals_of(row: KindRow, jobs: [JobRow]) -> Bool {
+  row.jobs == jobs.count(job => is_counted_for(job, row.kind))
+    and row.leaked_bytes
+      == jobs.sum(job => if is_counted_for(job, row.kind) { job.left_bytes else 0 } else { 0 })
+}
+
+// Each type that has been measured is listed once, with its jobs' total, and the largest is first.
+spec fn is_ranking_of(kinds: [KindRow], jobs: [JobRow]) -> Bool {
+  (every job in jobs {
+    job.growth_bytes is none or any row in kinds { row.kind == job.kind }
+  })
+    and (every row in kinds { has_totals_of(row, jobs) })
+    and every later in 0..kinds.size {
+      every earlier in 0..later {
+        kinds[earlier].leaked_bytes >= kinds[later].leaked_bytes
+          and kinds[earlier].kind != kinds[later].kind
+      }
+    }
+}
+
 fn rank_kinds(jobs: [JobRow]) -> List<KindRow> {
+  claim is_ranking_of(result, jobs)
+
   var by_kind = Map<Text, KindRow>()
-  for job in jobs {
+  for at, job in jobs {
+    invariant every done in jobs[..at] { done.growth_bytes is none or by_kind.has(done.kind) }
+    invariant every kind, row in by_kind { row.kind == kind and has_totals_of(row, jobs[..at]) }
+
     growth = job.growth_bytes else continue
     edit row = by_kind.get_or_insert(job.kind, KindRow { kind: job.kind })
     row.largest_growth_bytes = max(row.largest_growth_bytes, growth)
@@ -149,6 +178,8 @@ pub fn Report.of(ledger: Ledger, is_worker_alive: Bool) -> Report {
       and row.reason == restart.reason
       and row.detail == restart.detail
   }
+
+  claim is_ranking_of(result.kinds, result.jobs)
 
   jobs = List.filled_by(ledger.jobs.size, at => job_row(ledger, at, is_worker_alive))
   restarts = ledger.restarts.map(each => {
