@@ -125,6 +125,26 @@ test "one signal lets the job finish, and a later one interrupts it" {
   })
 }
 
+test "wherever the program is killed or loses power, no worker gets a job a second time" {
+  with_tool(() => {
+    // It doesn't know which job it has, and the answer for the other is ignored.
+    turn: List<ScriptStep> = [:read_until("\n"), say("done a"), say("done b"), say("ready")]
+    Exec.register("worker", Script { steps: [say("ready")] + turn + turn + [:read_to_end] })
+    simulate(only: [:crash, :power_loss], () => { _ = run_command("{run_jobs} worker") })
+
+    result = run_command("{run_jobs} --json worker")
+    expect result.exit_code <= 1
+    jobs = json.decode<Report>(result.stdout).jobs
+    expect jobs.map(job => job.id) == ["a", "b"]
+      and jobs.count(job => job.status is :completed) >= 1
+    for at, line in [job_a, job_b] {
+      given = List.filled_by(Exec.calls.size, worker => Exec.stdin_of(worker).count(line)).sum()
+      expect (given == 1 and jobs[at].status is :completed)
+        or (given <= 1 and jobs[at].status is :uncertain)
+    }
+  })
+}
+
 // Process 11 is in every worker's tree, and from now on it outlives them.
 fn leave_survivor() {
   write_file("/proc/11/stat", fake_proc.stat(10, 11, started: 500))

@@ -149,19 +149,60 @@ test "any jobs each run once, and only a surprise overflows" (kinds: List<Kind>)
   }
 }
 
-test "whatever fails, no job runs twice and each one ends" {
-  kinds: List<Kind> = [:leaky, :huge, :fatal, :tidy]
-  simulate(() => sim.with_crashes(() => {
-    Worker.held = none  // A worker dies with its wrapper.
-    _ = run_kinds(kinds) catch _ {}
-  }))
+const risky_kinds: List<Kind> = [:leaky, :huge, :fatal, :tidy]
 
-  Disk.restart(Sim.below(9))
+// Runs the jobs again after something has gone wrong, and checks both runs.
+fn finish_and_check() {
   Worker.held = none
-  result = run_kinds(kinds)
+  saved = journal.read("state") catch _ { ledger.Ledger.new() }
+  result = run_kinds(risky_kinds)
   expect result.endings.size == 4 and not Worker.has_overlapped
+  expect result.endings.first_items(saved.endings.size) == saved.endings
   for at, ending in result.endings {
     runs = Worker.served.sum(ids => ids.count(id => id == "{at}"))
     expect runs == 1 or (runs == 0 and ending.outcome is :uncertain(_))
   }
+
+  expect result.endings[2].outcome is :uncertain(_)  // Its worker never answers.
+}
+
+// `cut` chooses what the power cut at the end loses.
+fn check_recovery(faults: [sim.FaultKind], cut: Int) {
+  simulate(only: faults, () => sim.with_crashes(() => {
+    Worker.held = none  // A worker dies with its wrapper.
+    _ = run_kinds(risky_kinds) catch _ {}
+  }))
+
+  Disk.restart(cut)
+  finish_and_check()
+}
+
+// A simulation with this many faults only tries a sample, so there's also a test for each kind,
+// which tries all of them. This one is for faults of different kinds together.
+test "whatever fails, no job runs twice and each one ends" {
+  check_recovery(sim.FaultKind.all, Sim.below(9))
+}
+
+test "no job runs twice after a crash at any point" {
+  set_time_limit(120s)
+  check_recovery([:crash], each(0..9))
+}
+
+test "no job runs twice after any error of the disk" {
+  set_time_limit(120s)
+  check_recovery([:error], each(0..9))
+}
+
+test "no job runs twice after any lost request" { check_recovery([:lost_request], each(0..9)) }
+test "no job runs twice after any lost reply" { check_recovery([:lost_reply], each(0..9)) }
+test "no job runs twice after any late request" { check_recovery([:late_request], each(0..9)) }
+test "no job runs twice after any delay" { check_recovery([:slow], each(0..9)) }
+test "no job runs twice after any outage" { check_recovery([:outage], each(0..9)) }
+
+test "no job runs twice after a power cut at any write" {
+  Disk.power_loss_after = each(0..60)
+  _ = run_kinds(risky_kinds) catch _ {}
+  expect Disk.changes_tried < 60  // So the cuts above reach every write.
+  Disk.restart(each(0..9))
+  finish_and_check()
 }
