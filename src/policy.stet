@@ -42,6 +42,26 @@ pub fn decide(budget: Budget, worker: WorkerState, job: Estimate) -> Decision {
 
   claim if worker.held <= worker.fresh { result is not :replace(_) }
 
+  // The margin is kept spare whenever a restart would free over 1% of the limit.
+  claim if worker.has_had_job
+      and (worker.held + job.expected) * 100 > budget.limit * (100 - budget.margin)
+      and (worker.held - worker.fresh) * 100 > budget.limit {
+    result is not :run
+  }
+
+  // A restart that would free less is only made to prevent an overflow.
+  claim if result is :replace(_) and (worker.held - worker.fresh) * 100 <= budget.limit {
+    worker.fresh + job.expected <= budget.limit < worker.held + job.expected
+  }
+
+  // The reason is true of the job.
+  claim if result is :replace(reason) {
+    is_too_large = worker.fresh + job.seen > budget.limit
+    (reason is :oversized and is_too_large)
+      or (reason is :new_type and job.is_guess and not is_too_large)
+      or (reason is :no_room and not job.is_guess and not is_too_large)
+  }
+
   // A job is only refused if the user asked for that, and never on a guess.
   claim (result is :refuse)
     == (budget.oversized is :refuse and job.seen > 0 and worker.fresh + job.seen > budget.limit)
