@@ -4,6 +4,7 @@
 - **What is a job that never got its turn?** The spec lists every job as completed, failed or uncertain. If a run is stopped, or the worker won't start, the jobs that are left are listed as *waiting*, and the next run takes them up. Failing them would throw away a whole queue for a mistyped command.
 - **Should a job that's too large for a fresh worker run at all?** By default it does, after at most one restart, since the prediction may be wrong. `--oversized refuse` fails it unrun.
 - **Should the limit be enforced?** It's only planned for. A job that goes over it is left to finish, and is flagged in the report, since the spec says not to interrupt jobs.
+- **Should a worker that survives its watcher be killed?** It's waited for, so that its job isn't interrupted, and a run gives up after `--ready-timeout`. A daemon that it starts while nothing is watching can escape notice, as README.md says. Ruling that out takes a control group, which not every user may make.
 
 ## Rules that must always hold
 1. A planned replacement never interrupts a job.
@@ -27,7 +28,7 @@
 - A worker that says that it's ready without having answered is replaced, and its job is uncertain. An answer for another id is logged and ignored.
 - A worker is retired by closing its input. SIGTERM follows after `--grace`, and SIGKILL after as long again. Whatever it started is killed when it exits.
 - The worker inherits a lock as descriptor 100, and its processes are listed in the state folder, in worker.processes.
-- If the process that watches the worker (stet-exec) is killed, the job is uncertain, and what's left of the worker is waited for and isn't killed. That's any process that has the lock, is listed, is a listed one's child or shares a listed one's process group. After `--ready-timeout` the run exits with 3, and so does each later run until they're gone.
+- If the process that watches the worker (stet-exec) is killed, the job is uncertain, and what's left of the worker is waited for and isn't killed. That's any process that has the lock, is listed, is a listed one's child or shares a listed one's process group. After `--ready-timeout` the run exits with 3, and so does each later run until they're gone. A second signal ends the wait for listed processes.
 - A second run on a state folder that's in use exits with 3.
 - Signals within 250 ms of the first count as one. A run that got a signal prints its report, and then ends by that signal.
 - The report covers everything in the state folder, which is never trimmed. The exit code covers only this run's jobs, and one that a crash left uncertain.

@@ -41,11 +41,22 @@ The limit is planned for, and isn't enforced. A job that needs more than its typ
 Memory is the anonymous and shared memory, in RAM or swap, of the worker and all that it starts. Mapped files don't count. It's read from /proc every 5 ms, or less often for a tree that's slow to read. The kernel's high-water mark catches a spike between two readings if that's the process's highest yet. A lower one can be missed.
 
 ## What's proved
-- **Replacing.** A used worker is replaced before a job that's expected to overflow it and to fit a fresh one. One with room is kept. A job is only refused with `--oversized refuse`, and only if its type was seen to need too much. These are proved of the decision, and a job only runs after a decision that it may. That the decision gets the right figures is only tested.
+The proofs are about one run, and take the worker's answers and its measured memory as given.
+- **Estimates.** A type's estimate is the largest growth among its last 20 jobs that count, taken from those jobs' recorded endings. Until one has completed, it's at least the largest of the last 20 of any type. It's 0 or a growth that was measured, and a job that didn't complete never lowers one.
+- **Replacing.** A used worker is replaced before a job that's expected to overflow it and to fit a fresh one, and before one that would reach into the margin if that frees over 1% of the limit. One with room is kept, unless it's lost. A job only fails unrun with `--oversized refuse`, and only if its type was seen to need too much. Each decision is made from the user's options, that job's type, and what the worker has been found to hold since its last job.
 - **No endless restarts.** A run starts no more workers than it has waiting jobs.
 - **Between jobs.** A planned replacement only comes once the ending of every job that was handed over has been recorded.
-- **No overlap.** A run only starts a worker after each of its earlier ones was reported gone.
-- **Every job once.** A run that isn't stopped by an error or a signal ends every job. A job is saved as handed over before a worker gets it, and an ending never changes. The report's data lists each job once, as it ended.
+- **No overlap.** A run only starts a worker after each of its earlier ones was reported gone, it has got the lock, and a search for an earlier worker's processes has found none. A worker is only reported gone after that search too. That the search finds them is only tested.
+- **Every job once.** A run ends every job, unless it gets a signal, the journal fails, or a worker can't be started, measured or stopped. A job is saved as handed over before a worker gets it, and can't be handed over again. Its ending is the worker's answer, or uncertain if there's none, and never changes.
+- **The journal.** Each event is appended to the log before it takes effect, and the same bytes have the same effect when they're replayed. A job that's found to have been handed over, with no ending, becomes uncertain and stays out of the queue. That the log gives back what was appended is only tested here.
+- **The report's data** lists each job once, with its own figures: as it ended, or else as waiting, or as running or uncertain if it was handed over. It lists each restart that was recorded, with the reason that the decision or the lost worker gave. Types are ranked by the total that their jobs left behind.
+
+That the journal's events come in a possible order is checked on every write and read.
 
 ## What's only tested
-Everything that touches the system: measuring memory, reading the worker's answers, signals, that a worker's processes really are gone, and the lock that keeps workers apart from one run to the next. So are the 20-job history, the leak ranking, the printed report, and recovering from a crash or a power cut without repeating a job. The tests in src/ use fakes and simulated faults, and those in test/ use real processes and memory. That the journal's events come in a possible order is checked on every write and read.
+- **Everything that touches the system:** measuring memory, reading the worker's answers, signals, the lock, and finding the processes that survive a worker. The scripts in test/ use real processes and memory, and launchers that don't pass the lock on.
+- **Crashes.** No job is repeated after any single fault that can be simulated in a run of four jobs, or after a power cut at any of its writes. Faults that come together are only sampled.
+- Reading the jobs file, the exit codes, the printed report and its JSON, and the detail of a restart.
+
+## Where two workers could still overlap
+A worker's processes normally end with the process that watches them, stet-exec. If that is killed, they're found by the lock and by a list in the state folder, and the next worker waits for them. The process that said it was ready is listed before it gets a job, as long as it's one that the worker's command started. But a process is missed if it starts after the last reading, leaves its process group, closes descriptor 100 and loses its parent before the next search. Only a control group would catch that one.

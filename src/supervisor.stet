@@ -183,6 +183,7 @@ fn feed(edit journal: Journal, budget: Budget, fresh: Size) -> Restart? {
 
   var has_had_job = false, loss: Loss? = none
   loop {
+    // A worker that can be replaced has ended a job, which is why restarts can't go on forever.
     invariant journal.ledger.endings.size
       >= old journal.ledger.endings.size + (if has_had_job { 1 } else { 0 })
     invariant if loss is none {
