@@ -77,6 +77,16 @@ pub fn Ledger.allows(self, event: Event) -> Bool {
 
   claim if @is_handed_over and event is :handed_over(_) { not result }
 
+  // The first job with no ending can always be handed over, and then ended.
+  claim if @endings.size < @jobs.size {
+    next = @jobs[@endings.size].id
+    if @is_handed_over {
+      if event is :ended(id, _) and id == next { result }
+    } else {
+      if event is :handed_over(id) and id == next { result }
+    }
+  }
+
   match event {
     :queued(_) => true
     :worker_started(_) => not @is_handed_over
