@@ -40,3 +40,12 @@ test "a job that stops early doesn't push the largest job out of its type's gues
   history.learn("new", 3, false)
   expect history.estimate("new").expected == 900
 }
+
+test "a job that didn't complete is remembered after a larger one before it is forgotten" {
+  var history = History.new()
+  history.learn("resize", 900, true)
+  for _ in 0..19 { history.learn("resize", 10, true) }
+  history.learn("resize", 800, false)
+  history.learn("resize", 10, true)
+  expect history.estimate(each("resize", "new")).expected == 800
+}
