@@ -91,6 +91,12 @@ pub fn History.new() -> History {
 pub fn History.estimate(self, kind: Str) -> Estimate {
   claim is_estimate_for(result, kind, @samples)
 
+  // However they ended, none of the type's last 20 jobs needed more than the next is expected to.
+  claim every sample in of_kind(@samples, kind).last_items(20) { sample.growth <= result.seen }
+  claim if result.is_guess {
+    every sample in @samples.last_items(20) { sample.growth <= result.expected }
+  }
+
   // An estimate is never made up: some job has really needed that much.
   claim result.expected == 0 or any sample in @samples { sample.growth == result.expected }
 
