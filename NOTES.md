@@ -20,7 +20,7 @@
 - An id is a whole number or a string with no spaces, and `1` is the same id as `"1"`. Queuing an id again is ignored if its line is the same, and refuses the file if it isn't.
 - `--limit` counts in powers of 1,024.
 - Until a job of some type has completed, that type is expected to need as much as the largest of the last 20 jobs of any type.
-- A failed or uncertain job can raise an estimate, but never lowers one. It only counts among the last 20 jobs, of its type or of any type, if it's larger than all of them.
+- A failed or uncertain job can raise an estimate, but never lowers one. It doesn't use up one of the 20 places, so a job is forgotten once 20 later ones have completed, of its type or of any type.
 - A restart that would free no more than 1% of the limit is skipped, unless it prevents an overflow.
 - Under `--oversized refuse`, a refused type stays refused until the limit is raised or the option is dropped, since none of its jobs run.
 - A worker that dies or isn't ready before its first job ends the run, and isn't tried again.

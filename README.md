@@ -42,7 +42,7 @@ Memory is the anonymous and shared memory, in RAM or swap, of the worker and all
 
 ## What's proved
 The proofs are about one run, and take the worker's answers and its measured memory as given.
-- **Estimates.** A type's estimate is the largest growth among its last 20 jobs that count, taken from those jobs' recorded endings. Until one has completed, it's at least the largest of the last 20 of any type. It's 0 or a growth that was measured, and a job that didn't complete never lowers one.
+- **Estimates.** A type's estimate is the largest growth of its jobs since the 20th latest that completed, taken from those jobs' recorded endings. So it covers each of the last 20 that were measured, however they ended. Until one has completed, it covers the last 20 of any type too. It's 0 or a growth that was measured, and a job that didn't complete never lowers one.
 - **Replacing.** A used worker is replaced before a job that's expected to overflow it and to fit a fresh one, and before one that would reach into the margin if that frees over 1% of the limit. One with room is kept, unless it's lost. A job only fails unrun with `--oversized refuse`, and only if its type was seen to need too much. Each decision is made from the user's options, that job's type, and what the worker has been found to hold since its last job.
 - **No endless restarts.** A run starts no more workers than it has waiting jobs.
 - **Between jobs.** A planned replacement only comes once the ending of every job that was handed over has been recorded.

@@ -11,8 +11,8 @@ pub data Estimate { seen: Size, expected: Size, is_guess: Bool } where seen <= e
 // One job that was measured. Only the claims keep these.
 pub data Sample { kind: Text, growth: Size, is_completed: Bool }
 
-// The growths of the last 20 of these jobs that count. One that didn't complete only counts if it's
-// larger than those before it.
+// A growth for each of the last 20 jobs that completed. One that didn't complete takes no place of
+// its own, and raises the latest growth if it's larger.
 pub spec fn counted(samples: [Sample]) -> [Size] {
   claim result.size <= 20
   claim every growth in result {
@@ -21,8 +21,31 @@ pub spec fn counted(samples: [Sample]) -> [Size] {
 
   last = samples.last() else return []
   earlier = counted(samples[..samples.size - 1])
-  if not last.is_completed and last.growth <= most(earlier) { return earlier }
+  if not last.is_completed and earlier.last() is some(latest) {
+    return earlier[..earlier.size - 1] + [max(latest, last.growth)]
+  }
+
   (if earlier.size == 20 { earlier[1..] } else { earlier }) + [last.growth]
+}
+
+// Each later job moves a job's growth back by one place at most.
+proof fn stays_counted(samples: [Sample], at: Int) {
+  require 0 <= at < samples.size and samples.size - at <= 20
+  claim any place, growth in counted(samples) {
+    growth >= samples[at].growth and counted(samples).size - place <= samples.size - at
+  }
+
+  if at < samples.size - 1 { stays_counted(samples[..samples.size - 1], at) }
+}
+
+proof fn covers_the_latest(samples: [Sample]) {
+  claim every sample in samples.last_items(20) { sample.growth <= most(counted(samples)) }
+
+  prove every at in max(samples.size - 20, 0)..samples.size {
+    samples[at].growth <= most(counted(samples))
+  } by {
+    stays_counted(samples, at)
+  }
 }
 
 pub spec fn most(growths: [Size]) -> Size { growths.max() else 0 }
@@ -52,15 +75,16 @@ fn Recent.largest(self) -> Size {
 }
 
 fn Recent.add(edit self, growth: Size, is_completed: Bool) {
-  claim if is_completed or growth > (old self).largest() {
-    @growths.last() == growth
-  } else {
-    self == old self
-  }
+  claim @growths.last() is some(latest) and latest >= growth
+  claim if not is_completed { @largest() == max((old self).largest(), growth) }
 
   // A job that failed or died may have stopped short of its peak. A burst of those mustn't push
-  // the real figures out, so one only counts if it raises them.
-  if not is_completed and growth <= @largest() { return }
+  // the real figures out, so one shares the latest place.
+  if not is_completed and @growths.pop() is some(latest) {
+    @growths.push(max(latest, growth))
+    return
+  }
+
   if @growths.size >= window { _ = @growths.remove(0) }
   @growths.push(growth)
 }
@@ -100,6 +124,8 @@ pub fn History.estimate(self, kind: Str) -> Estimate {
   // An estimate is never made up: some job has really needed that much.
   claim result.expected == 0 or any sample in @samples { sample.growth == result.expected }
 
+  proof covers_the_latest(@samples)
+  proof covers_the_latest(of_kind(@samples, kind))
   guess = @all_kinds.largest()
   known = @by_kind.get(kind) else return Estimate { seen: 0, expected: guess, is_guess: true }
   seen = known.recent.largest()
