@@ -36,3 +36,16 @@ test "a worker that dies leaves the peak that was seen" {
   meter.add(alone(700, 700))
   expect meter.finish(none) == Usage { before: 100, peak: 700, after: none }
 }
+
+test "a file that was mapped before the job isn't taken for a spike when it's unmapped" {
+  mapped = ProcessMemory { ..process(1, 100, 600), file_pages: 507 }
+  var meter = Meter.new(Reading { total: 100, processes: [mapped] })
+  expect meter.finish(alone(102, 602)).peak == 102
+}
+
+test "a forked child that frees what it inherited hasn't grown the worker" {
+  var meter = Meter.new(alone(300, 300))
+  meter.add(Reading { total: 300, processes: [process(1, 300, 300), process(2, 300, 300)] })
+  meter.add(Reading { total: 300, processes: [process(1, 300, 300), process(2, 0, 300)] })
+  expect meter.finish(alone(300, 300)).peak == 300
+}

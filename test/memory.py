@@ -48,6 +48,14 @@ def a_worker_behind_a_shell_is_measured_with_its_children():
 
 
 @case
+def a_job_is_not_blamed_for_memory_that_its_child_inherited():
+    jobs = [{"type": "leak", "leak": 20}] * 6 + [{"type": "fork", "free_in_fork": True}] * 2
+    equal(run(jobs, "--limit", "200M"), 0)
+    expect_figures(6, growth=0, left=0)
+    equal(report()["restarts"], [])
+
+
+@case
 def a_job_that_kills_its_worker_is_still_learned_from():
     jobs = [{"type": "fatal", "borrow": 150, "hold": 1, "die": True}] * 2 + [{"type": "small"}]
     equal(run(jobs, "--limit", "100M", "--oversized", "refuse"), 1)

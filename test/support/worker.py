@@ -35,6 +35,12 @@ def in_fork(work):
     return pid
 
 
+def free_slowly():
+    time.sleep(0.2)
+    leaked.clear()
+    time.sleep(0.2)
+
+
 def linger():
     os.setsid()
     signal.signal(signal.SIGTERM, signal.SIG_IGN)
@@ -59,6 +65,8 @@ def do(job):
         borrow(job["borrow"], job.get("hold", 0))
     if "borrow_in_fork" in job:
         os.waitpid(in_fork(lambda: borrow(job["borrow_in_fork"], 1)), 0)
+    if job.get("free_in_fork"):
+        os.waitpid(in_fork(free_slowly), 0)
     for _ in range(job.get("spawn", 0)):
         subprocess.run(["true"])
     if job.get("await_release"):
