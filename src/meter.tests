@@ -1,3 +1,5 @@
+import ./fake_tree { FakeTree, Step }
+
 // The process also has 7 bytes of file pages, which the kernel's mark includes.
 fn process(pid: Int, in_ram: Size, highest: Size) -> ProcessMemory {
   ProcessMemory { pid, in_ram, swapped: 0, file_pages: 7, record: highest + 7 }
@@ -48,4 +50,43 @@ test "a forked child that frees what it inherited hasn't grown the worker" {
   meter.add(Reading { total: 300, processes: [process(1, 300, 300), process(2, 300, 300)] })
   meter.add(Reading { total: 300, processes: [process(1, 300, 300), process(2, 0, 300)] })
   expect meter.finish(alone(300, 300)).peak == 300
+}
+
+fn tree_after(steps: [Step]) -> FakeTree {
+  var tree = FakeTree.new()
+  for step in steps { tree.apply(step) }
+  tree.begin_job()
+  tree
+}
+
+test "whatever the processes do, the peak is no more than they held" (
+  earlier: List<Step>,
+  job: List<Step>,
+) {
+  var tree = tree_after(earlier), meter = Meter.new(tree.reading())
+  for step in job {
+    tree.apply(step)
+    meter.add(tree.reading())
+    expect tree.total() <= meter.peak <= tree.peak
+  }
+}
+
+test "a spike that's a process's highest yet counts on top of all the others" (
+  earlier: List<Step>,
+  job: List<Step>,
+  who: u8,
+) {
+  var tree = tree_after(earlier), meter = Meter.new(tree.reading())
+
+  // A file that was unmapped can't be told from a spike of its size, so none is unmapped here.
+  for step in job.filter(each => each.action is not :grow_and_unmap(_) | :exec) {
+    tree.apply(step)
+    meter.add(tree.reading())
+  }
+
+  before = tree.reading()
+  tree.apply(Step { who, action: :spike(9) })
+  after = tree.reading()
+  meter.add(after)
+  if after != before { expect meter.peak >= after.total + 9 }
 }
