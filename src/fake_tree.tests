@@ -7,16 +7,16 @@ type Pages = Int where 1 <= it <= 9
 pub type Action =
   | grow(Pages)
   | shrink(Pages)
-  | spike(Pages)             // It grows, and shrinks again.
-  | rewrite                  // It writes to all of its anonymous pages, and so shares none.
+  | spike(Pages)  // It grows, and shrinks again.
+  | rewrite       // It writes to all of its anonymous pages, and so shares none.
   | map_file(Pages)
   | grow_and_unmap(Pages)
   | make_shared(Pages)
-  | touch_shared             // It maps the shared memory of all the others.
+  | touch_shared  // It maps the shared memory of all the others.
   | swap_out
   | swap_in
   | fork
-  | fork_and_shrink(Pages)   // It's the child that shrinks.
+  | fork_and_shrink(Pages)  // It's the child that shrinks.
   | exec
   | exit
 
@@ -35,11 +35,7 @@ type Process {
 
 fn Process.in_ram(self) -> Size { @anonymous.size + @shmem.size - @swapped }
 
-pub type FakeTree {
-  processes: List<Process>,
-  last_number: Int,
-  pub readonly peak: Size,
-}
+pub type FakeTree { processes: List<Process>, last_number: Int, pub readonly peak: Size }
 
 pub fn FakeTree.new() -> FakeTree {
   FakeTree { processes: [Process { pid: 0 }], last_number: 0, peak: 0 }

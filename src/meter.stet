@@ -1,40 +1,61 @@
 // Works out one job's peak from readings of the worker's memory.
 //
 // Readings alone would miss a spike between two of them, so the kernel's high-water marks are used
-// too. A mark covers a process's whole life, and so only tells about this job if it has risen.
+// too. A mark covers a process's whole life, and so only tells about the time since the last
+// reading if it has risen.
 import ./ledger { Usage }
 import ./procfs { ProcessMemory, Reading }
 
-// `most_file_pages` is by process ID. A mark includes those pages, even once the file is unmapped.
-pub type Meter { start: Reading, pub readonly peak: Size, most_file_pages: Map<Int, Size> = Map() }
-  where start.total <= peak
+// What the job's readings have shown of one process. `record` is its latest mark, which includes
+// the pages of a file even once that's unmapped.
+type Seen { record: Size = 0, most_file_pages: Size = 0 }
 
-pub fn Meter.new(take start: Reading) -> Meter { Meter { peak: start.total, start } }
+// `seen` is by process ID.
+pub type Meter {
+  before: Size,
+  latest: Reading,
+  pub readonly peak: Size,
+  seen: Map<Int, Seen> = Map(),
+} where before <= peak
 
-// Returns how far the process's high-water mark shows it to have grown during the job.
-fn Meter.rise_of(self, now: ProcessMemory) -> Int {
-  highest = now.record - (@most_file_pages.get(now.pid) else panic("`add` has noted it"))
+pub fn Meter.new(take start: Reading) -> Meter {
+  var meter = Meter { before: start.total, latest: start, peak: start.total }
+  meter.remember(start)
+  meter
+}
 
-  // What a new process holds may be its parent's, so only what it has given back is surely its own.
-  at_start =
-    @start.processes.first_where(process => process.pid == now.pid) else return highest - now.in_ram
-  if now.record > at_start.record { highest - at_start.in_ram } else { 0 }
+fn Meter.remember(edit self, take reading: Reading) {
+  for process in reading.processes {
+    edit seen = @seen.get_or_insert(process.pid, Seen {})
+    seen.record = process.record
+    seen.most_file_pages = max(seen.most_file_pages, process.file_pages)
+  }
+
+  @latest = reading
+}
+
+// Returns what the worker held when this process set its mark, if that was between the latest
+// reading and `next`. The others are taken to have held the least that either reading shows.
+fn Meter.total_at_mark(self, now: ProcessMemory, next: Reading) -> Int? {
+  seen = @seen.get(now.pid) else Seen {}
+  if now.record <= seen.record { return none }
+
+  // A new process may have begun as a copy of any other.
+  was = @latest.find(now.pid) else try @latest.processes.max_by(process => process.held())
+  highest = now.record - max(seen.most_file_pages, now.file_pages) + min(was.swapped, now.swapped)
+  highest + min(@latest.total - was.held(), next.total - now.held())
 }
 
 pub fn Meter.add(edit self, reading: Reading) {
   claim @peak >= old @peak and @peak >= reading.total
 
-  for process in reading.processes {
-    edit most = @most_file_pages.get_or_insert(process.pid, 0)
-    most = max(most, process.file_pages)
-  }
-
-  rise = reading.processes.map(process => @rise_of(process)).max() else 0
-  @peak = max(@peak, max(reading.total, @start.total + rise))
+  spike = reading.processes.filter_map(process => @total_at_mark(process, reading)).max() else 0
+  @peak = max(@peak, max(reading.total, spike))
+  @remember(reading)
 }
 
 // `last` is the reading after the job, or none if the worker is gone.
 pub fn Meter.finish(edit self, last: Reading?) -> Usage {
   if last is some(reading) { @add(reading) }
-  Usage { before: @start.total, peak: @peak, after: last?.total }
+  Usage { before: @before, peak: @peak, after: last?.total }
 }

@@ -52,6 +52,13 @@ test "a forked child that frees what it inherited hasn't grown the worker" {
   expect meter.finish(alone(300, 300)).peak == 300
 }
 
+test "an old mark isn't blamed on this job when one reading misses its process" {
+  both = Reading { total: 110, processes: [process(1, 10, 10), process(2, 100, 900)] }
+  var meter = Meter.new(both)
+  meter.add(alone(10, 10))
+  expect meter.finish(both).peak == 110
+}
+
 fn tree_after(steps: [Step]) -> FakeTree {
   var tree = FakeTree.new()
   for step in steps { tree.apply(step) }

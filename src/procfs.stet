@@ -22,7 +22,11 @@ type Status { memory: ProcessMemory, parent: Int, address_space_peak: Size }
 
 pub fn Reading.pids(self) -> List<Int> { @processes.map(process => process.pid) }
 
-fn ProcessMemory.held(self) -> Size { @in_ram + @swapped }
+pub fn Reading.find(self, pid: Int) -> ProcessMemory? {
+  @processes.first_where(process => process.pid == pid)
+}
+
+pub fn ProcessMemory.held(self) -> Size { @in_ram + @swapped }
 
 // Finds a line such as "VmSwap:   12 kB", and returns the part after the colon.
 fn field(file: Str, name: Str) -> Str? {
