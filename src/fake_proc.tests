@@ -14,6 +14,9 @@ pub fn status(parent: Int, anonymous: Int, file_pages: Int = 3, swapped: Int = 0
   ].join("\n")
 }
 
+// Returns the status file of a thread that has exited.
+pub fn exited(parent: Int) -> Text { "Name:\tzombie\nPPid:\t{parent}\n" }
+
 pub fn rollup(share: Int) -> Text {
   "0-f [rollup]\nPss_Anon:  {share * 1024} kB\nPss_Shmem:  0 kB\nSwapPss:  0 kB\n"
 }

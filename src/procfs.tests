@@ -1,5 +1,5 @@
 import system { FakeDisk }
-import ./fake_proc { rollup, stat, status }
+import ./fake_proc { exited, rollup, stat, status }
 
 with Fs, Disk, FileInfo, FileControl = FakeDisk.new()
 
@@ -40,10 +40,24 @@ test "a child between vfork and exec doesn't count" {
   expect total_mib() == 100
 }
 
+test "a forked child counts, even if it has mapped just what its parent has" {
+  put_worker("12 ")
+  put("12/status", status(parent: 11, anonymous: 400))
+  expect total_mib() == 500
+}
+
+test "a process counts after its first thread has exited" {
+  put_worker("12 ")
+  put("12/status", exited(parent: 11))
+  put("12/task/12/status", exited(parent: 11))
+  put("12/task/13/status", status(parent: 11, anonymous: 50, file_pages: 1))
+  expect total_mib() == 150
+}
+
 test "processes that have ended don't count" {
   expect total_mib() is none
   put_worker("12 13 ")
-  put("12/status", "Name:\tzombie\nPPid:\t11\n")
+  put("12/status", exited(parent: 11))
   expect total_mib() == 100
 }
 

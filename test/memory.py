@@ -6,9 +6,16 @@ sys.dont_write_bytecode = True
 from support.harness import *
 
 
-@case
-def a_leaking_worker_is_replaced_between_jobs():
-    equal(run([{"type": "leaky", "leak": 50, "borrow": 50}] * 4, "--limit", "260M"), 0)
+def behind_shell(worker):
+    return ["sh", "-c", '"$@"; exit', "sh", *worker]
+
+
+THREADED = [*WORKER, "in_second_thread"]
+
+
+@case_for_each([WORKER, behind_shell(THREADED), THREADED])
+def a_leaking_worker_is_replaced_between_jobs(worker):
+    equal(run([{"type": "leaky", "leak": 50, "borrow": 50}] * 4, "--limit", "260M", worker=worker), 0)
     first = ["start", "begin 0", "end 0", "begin 1", "end 1", "begin 2", "end 2", "exit"]
     equal(events(), first + ["start", "begin 3", "end 3", "exit"])
     equal([(each["before_job"], each["reason"]) for each in report()["restarts"]], [("3", "no_room")])
@@ -41,7 +48,7 @@ def a_worker_behind_a_shell_is_measured_with_its_children():
         {"type": "fork", "borrow_in_fork": 50},
         {"type": "spawn", "spawn": 300},
     ]
-    equal(run(jobs, "--limit", "1G", worker=["sh", "-c", '"$@"; exit', "sh", *WORKER]), 0)
+    equal(run(jobs, "--limit", "1G", worker=behind_shell(WORKER)), 0)
     expect_figures(0, growth=100, left=100)
     expect_figures(1, growth=50, left=0)
     expect_figures(2, growth=0, left=0)

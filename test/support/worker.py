@@ -1,10 +1,12 @@
 """A worker for the tests. Each job's fields say how it should behave."""
+import ctypes
 import json
 import mmap
 import os
 import signal
 import subprocess
 import sys
+import threading
 import time
 
 leaked = []
@@ -94,18 +96,25 @@ def check_that_no_earlier_process_is_left():
             note("OVERLAP")
 
 
+def serve():
+    check_that_no_earlier_process_is_left()
+    note("start")
+    print("@retire ready", flush=True)
+    for line in sys.stdin:
+        job = json.loads(line)
+        note(f"begin {job['id']}")
+        do(job)
+        note(f"end {job['id']}")
+        print(f"@retire done {job['id']}\n@retire ready", flush=True)
+    note("exit")
+    os._exit(0)
+
+
 if sys.argv[1:] == ["helper"]:
     time.sleep(2)
     note("helper done")
-    sys.exit()
-
-check_that_no_earlier_process_is_left()
-note("start")
-print("@retire ready", flush=True)
-for line in sys.stdin:
-    job = json.loads(line)
-    note(f"begin {job['id']}")
-    do(job)
-    note(f"end {job['id']}")
-    print(f"@retire done {job['id']}\n@retire ready", flush=True)
-note("exit")
+elif sys.argv[1:] == ["in_second_thread"]:
+    threading.Thread(target=serve).start()
+    ctypes.CDLL(None).pthread_exit(0)
+else:
+    serve()
