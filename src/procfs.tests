@@ -84,3 +84,44 @@ test "other users' hidden processes are passed over" {
   Fs.denied = ["/proc/11/stat"]
   expect all_running().map(entry => entry.pid) == [12]
 }
+
+// A forked child here has mapped just what its parent has.
+type Origin = executed | forked | vforked | ended
+data Child { parent: u8, origin: Origin, has_first_thread: Bool }
+type Children = List<Child> where it.size <= 8
+
+// Returns the folder whose files show the process's memory.
+fn put_threads(pid: Int, parent: Int, has_first_thread: Bool, contents: Str) -> Text {
+  for folder in ["{pid}", "{pid}/task/{pid}"] {
+    put("{folder}/status", if has_first_thread { contents } else { exited(parent) })
+  }
+
+  put("{pid}/task/{pid + 100}/status", contents)
+  if has_first_thread { "{pid}" } else { "{pid}/task/{pid + 100}" }
+}
+
+test "every process with memory of its own counts, once" (children: Children) {
+  // These are the IDs, MiB and file pages of those processes. Each shares half of what it holds.
+  var owners: List<(Int, Int, Int)> = [(11, 10, 3)]
+  put("10/task/10/children", "11 ")
+  put("11/status", status(parent: 10, anonymous: 10))
+  put("11/smaps_rollup", rollup(5))
+  for at, child in children {
+    pid = 12 + at
+    (parent, parent_mib, parent_files) = owners[Int(child.parent) % owners.size]
+    put("{parent}/task/{pid + 200}/children", "{pid} ")
+    (mib, files) = match child.origin {
+      :executed => (10 * (at + 2), pid)
+      :forked => (10 * (at + 2), parent_files)
+      :vforked | :ended => (parent_mib, parent_files)
+    }
+
+    contents = if child.origin is :ended { exited(parent) } else { status(parent, mib, files) }
+    folder = put_threads(pid, parent, child.has_first_thread, contents)
+    put("{folder}/smaps_rollup", rollup(mib / 2))
+    if child.origin is :executed | :forked { owners.push((pid, mib, files)) }
+  }
+
+  expect read_descendants(10)?.pids().sorted() == owners.map(owner => owner.0)
+  expect total_mib() == if owners.size == 1 { 10 } else { owners.sum(owner => owner.1 / 2) }
+}
