@@ -18,7 +18,8 @@ pub data ProcessEntry { pid: Int, started: Int, parent: Int, group: Int }
 
 pub ProcessEntry is Bytes
 
-type Status { memory: ProcessMemory, parent: Int, address_space_peak: Size }
+// `task` is the folder in /proc that this came from.
+type Status { task: Path, memory: ProcessMemory, parent: Int, address_space_peak: Size }
 
 pub fn Reading.pids(self) -> List<Int> { @processes.map(process => process.pid) }
 
@@ -39,8 +40,9 @@ fn size_field(file: Str, name: Str) -> Size? {
   Size.of(try kilobytes.checked_mul(1024))
 }
 
-// Returns none for a process that is exiting, since its status has no memory in it.
-fn parse_status(pid: Int, file: Str) -> Status? {
+// Returns none for a thread that is exiting, since its status has no memory in it.
+fn read_task_status(pid: Int, task: Path) -> Status? {
+  file = read_entry(task, "status")
   memory = ProcessMemory {
     pid,
     in_ram: (try size_field(file, "RssAnon")) + (try size_field(file, "RssShmem")),
@@ -50,7 +52,7 @@ fn parse_status(pid: Int, file: Str) -> Status? {
   }
 
   parent = try (try field(file, "PPid")).to_int()
-  Status { memory, parent, address_space_peak: try size_field(file, "VmPeak") }
+  Status { task, memory, parent, address_space_peak: try size_field(file, "VmPeak") }
 }
 
 fn parse_share(rollup: Str) -> Size? {
@@ -68,15 +70,25 @@ fn read_entry(task: Path, name: Str) -> Text {
   contents.utf8_lossy()
 }
 
-fn read_status(pid: Int) -> Status? { parse_status(pid, read_entry("/proc/{pid}", "status")) }
-
-fn children_of(pid: Int) -> List<Int> {
-  threads = io.list_names("/proc/{pid}/task") catch e {
+fn threads_of(pid: Int) -> List<Text> {
+  io.list_names("/proc/{pid}/task") catch e {
     if e.reason is :missing or not io.exists("/proc/{pid}") { return [] }
     fail e
   }
+}
 
-  threads.flat_map(thread => {
+// Once a process's first thread has exited, only the others show its memory.
+fn read_status(pid: Int) -> Status? {
+  if read_task_status(pid, "/proc/{pid}") is some(status) { return status }
+  for thread in threads_of(pid) {
+    if read_task_status(pid, "/proc/{pid}/task/{thread}") is some(status) { return status }
+  }
+
+  none
+}
+
+fn children_of(pid: Int) -> List<Int> {
+  threads_of(pid).flat_map(thread => {
     read_entry("/proc/{pid}/task/{thread}", "children").words().filter_map(word => word.to_int())
   })
 }
@@ -84,16 +96,23 @@ fn children_of(pid: Int) -> List<Int> {
 // Returns the process's part of its memory, with each shared page split among its users. The
 // kernel won't say for a process that's exiting, or one that has made itself private.
 fn read_share(pid: Int) -> Size {
-  rollup = read_entry("/proc/{pid}", "smaps_rollup") catch _ { "" }
+  status = read_status(pid) else return 0
+  rollup = read_entry(status.task, "smaps_rollup") catch _ { "" }
   parse_share(rollup) else read_status(pid)?.memory.held() else 0
 }
 
-// Between vfork and exec, a child shows all of its parent's memory as its own. One from fork can be
-// told apart, since it doesn't start with its parent's file pages.
-fn Status.is_borrowing(self, parent: Status) -> Bool {
-  @parent == parent.memory.pid
-    and @address_space_peak == parent.address_space_peak
-    and @memory.file_pages == parent.memory.file_pages
+// Whether `value` is in the range from `a` to `b`, or within 1% of it.
+fn is_around(value: Size, a: Size, b: Size) -> Bool {
+  min(a, b) - a / 100 <= value <= max(a, b) + a / 100
+}
+
+// Between vfork and exec, a child shows all of its parent's memory as its own. The parent's other
+// threads may be at work, so what it holds is read both before and after the child.
+fn Status.is_borrowing(self, before: Status) -> Bool {
+  if @address_space_peak != before.address_space_peak { return false }
+  if @memory.file_pages != before.memory.file_pages { return false }
+  after = read_status(before.memory.pid) else return false
+  is_around(@memory.held(), before.memory.held(), after.memory.held())
 }
 
 pub fn parent_of(pid: Int) -> Int? { read_status(pid)?.parent }
