@@ -63,6 +63,8 @@ def do(job):
     time.sleep(job.get("sleep", 0))
     if "leak" in job:
         leaked.append(allocate(job["leak"]))
+    for _ in range(job.get("pool", 0)):
+        in_fork(lambda: time.sleep(120))
     if "borrow" in job:
         borrow(job["borrow"], job.get("hold", 0))
     if "borrow_in_fork" in job:
