@@ -70,14 +70,10 @@ def a_job_that_kills_its_worker_is_still_learned_from():
     equal(events(), ["start", "begin 0", "start", "begin 2", "end 2", "exit"])
 
 
-def largest_growth_beside_a_pool(spike):
-    """Runs a few short jobs in a worker whose processes share much, and so are slow to add up."""
+# The others share so much that they're slow to add up, and an earlier job has set a higher mark.
+@case_for_each(["borrow", "borrow_in_fork", "borrow_in_program"])
+def a_short_spike_is_seen_in_any_process_of_a_large_worker(way):
     jobs = [{"type": "setup", "borrow": 400}, {"type": "setup", "leak": 200, "pool": 40}]
-    equal(run(jobs + [{"type": "spike", "hold": 0.05, **spike}] * 6, "--limit", "1G"), 0)
-    return max(job["growth_bytes"] for job in report()["jobs"][2:]) / 2**20
-
-
-@case
-def a_short_spike_is_seen_in_a_large_worker():
-    growth = largest_growth_beside_a_pool({"borrow": 60})
-    assert abs(growth - 60) < 4, growth
+    equal(run(jobs + [{"type": "spike", way: 60, "hold": 0.1}] * 6, "--limit", "1G"), 0)
+    growth = max(job["growth_bytes"] for job in report()["jobs"][2:]) / 2**20
+    assert abs(growth - 60) < 4, f"{way}: {growth}"

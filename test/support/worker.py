@@ -68,7 +68,10 @@ def do(job):
     if "borrow" in job:
         borrow(job["borrow"], job.get("hold", 0))
     if "borrow_in_fork" in job:
-        os.waitpid(in_fork(lambda: borrow(job["borrow_in_fork"], 1)), 0)
+        os.waitpid(in_fork(lambda: borrow(job["borrow_in_fork"], job.get("hold", 1))), 0)
+    if "borrow_in_program" in job:
+        code = f"import time; block = b'x' * ({job['borrow_in_program']} << 20); time.sleep({job['hold']})"
+        subprocess.run([sys.executable, "-S", "-c", code])
     if job.get("free_in_fork"):
         os.waitpid(in_fork(free_slowly), 0)
     for _ in range(job.get("spawn", 0)):
