@@ -17,8 +17,15 @@ pub fn status(parent: Int, anonymous: Int, file_pages: Int = 3, swapped: Int = 0
 // Returns the status file of a thread that has exited.
 pub fn exited(parent: Int) -> Text { "Name:\tzombie\nPPid:\t{parent}\n" }
 
-pub fn rollup(share: Int) -> Text {
-  "0-f [rollup]\nPss_Anon:  {share * 1024} kB\nPss_Shmem:  0 kB\nSwapPss:  0 kB\n"
+// `others` is the part of the process's anonymous memory that counts as other processes'.
+pub fn rollup(share: Int, others: Int = 0) -> Text {
+  [
+    "0-f [rollup]",
+    "Pss_Anon:  {share * 1024} kB",
+    "Pss_Shmem:  0 kB",
+    "Anonymous:  {(share + others) * 1024} kB",
+    "SwapPss:  0 kB\n",
+  ].join("\n")
 }
 
 // Returns a process's stat file. Its name is one that could be mistaken for more fields.

@@ -51,6 +51,7 @@ pub fn FakeTree.reading(self) -> Reading {
   processes = @processes.map(process => ProcessMemory {
     pid: process.pid,
     in_ram: process.in_ram(),
+    shmem: process.shmem.size,
     swapped: process.swapped,
     file_pages: process.file_pages,
     record: process.record,

@@ -97,3 +97,33 @@ test "a spike that's a process's highest yet counts on top of all the others" (
   meter.add(after)
   if after != before { expect meter.peak >= after.total + 9 }
 }
+
+test "processes that aren't added up aren't taken to hold more than they do" (
+  earlier: List<Step>,
+  job: List<(Step, Bool)>,
+) {
+  var tree = tree_after(earlier), meter = Meter.new(tree.reading())
+  for (step, is_added_up) in job {
+    tree.apply(step)
+    if is_added_up {
+      meter.add(tree.reading())
+    } else {
+      meter.add_listing(tree.reading().processes)
+    }
+
+    expect meter.peak <= tree.peak
+  }
+}
+
+test "all that the processes take is seen without adding them up" (
+  earlier: List<Step>,
+  job: List<Step>,
+) {
+  var tree = tree_after(earlier), meter = Meter.new(tree.reading())
+  for step in job.filter(each => each.action is :grow(_) | :fork | :map_file(_) | :swap_out) {
+    tree.apply(step)
+    meter.add_listing(tree.reading().processes)
+  }
+
+  expect meter.peak == tree.peak
+}

@@ -10,7 +10,7 @@ import ./jobs { Job }
 import ./ledger { Outcome }
 import ./meter { Meter }
 import ./policy { Reason }
-import ./procfs
+import ./procfs { ProcessMemory, Reading }
 import ./protocol
 import ./roster { Roster }
 import ./shutdown { Shutdown }
@@ -42,6 +42,7 @@ type Running {
   lock: io.File,
   roster: Roster,
   unread: streams.LineReader,
+  next_adding_up: MonotonicTime,
   is_ready: Bool = false,
   job_id: Text? = none,
   answer: Outcome? = none,
@@ -106,14 +107,39 @@ fn Running.give_up(edit self, reason: Reason, detail: Str) {
   @wait_for_exit()
 }
 
-fn Running.reading(self) -> procfs.Reading? { procfs.read_descendants(try @watcher) }
+fn Running.reading(self) -> Reading? { procfs.read_descendants(try @watcher) }
 
-// Takes a reading, and keeps the roster up to date. A failure of either is no reason to interrupt a
-// job. If it lasts, `inspect` reports it afterward.
-fn Running.try_reading(edit self) -> procfs.Reading? {
-  reading = try (@reading() catch _ { none })
-  @roster.note(reading.pids()) catch _ {}
+// Reading a large tree is slow, and holds the worker up. So each of its two steps, listing and
+// adding up, gets a fifth of the time at most. Returns when one that has just ended may run again.
+fn next_turn(began: MonotonicTime) -> MonotonicTime {
+  ended = Clock.monotonic()
+  ended + (ended - began) * 4
+}
+
+// Lists the processes, and keeps the roster up to date. A failure of either is no reason to
+// interrupt a job. If it lasts, `inspect` reports it afterward.
+fn Running.try_listing(edit self) -> List<ProcessMemory> {
+  watcher = @watcher else return []
+  processes = procfs.list_descendants(watcher) catch _ { return [] }
+  @roster.note(processes.map(process => process.pid)) catch _ {}
+  processes
+}
+
+fn Running.try_adding_up(edit self, take processes: List<ProcessMemory>) -> Reading? {
+  began = Clock.monotonic()
+  reading = Reading.of(processes) catch _ { none }
+  @next_adding_up = next_turn(began)
   reading
+}
+
+fn Running.try_reading(edit self) -> Reading? { @try_adding_up(@try_listing()) }
+
+fn Running.measure(edit self, take processes: List<ProcessMemory>, edit meter: Meter) {
+  if Clock.monotonic() < @next_adding_up {
+    meter.add_listing(processes)
+  } else if @try_adding_up(processes) is some(reading) {
+    meter.add(reading)
+  }
 }
 
 // Listens until the worker is ready or lost, and samples its memory meanwhile.
@@ -126,12 +152,9 @@ fn Running.wait_until_ready(edit self, settings: Settings, edit meter: Meter?) {
     if is_working and @job_id is none { since = now }
     if @is_ready or @loss is not none or now < next_sample { continue }
 
-    if @try_reading() is some(reading) and edit meter is some(running) { running.add(reading) }
-
-    // Reading a large tree is slow, and holds the worker up, so it gets a fifth of the time at
-    // most.
-    finished = Clock.monotonic()
-    next_sample = finished + max(sample_interval, (finished - now) * 4)
+    processes = @try_listing()
+    next_sample = max(now + sample_interval, next_turn(now))
+    if edit meter is some(running) { @measure(processes, edit running) }
 
     if Shutdown.urgency() is :now {
       @give_up(:interrupted, "the run was interrupted")
@@ -218,7 +241,8 @@ fn launch(settings: Settings) -> Running {
   watcher = procfs.parent_of(Exec.pid(child))
   var children = Children<Int>.new(0)
   _ = children.add(key, :started(child), stop: exec.StopOptions { grace: settings.grace })
-  Running { children, watcher, lock, roster, unread: streams.LineReader.new(system.no_limit) }
+  unread = streams.LineReader.new(system.no_limit)
+  Running { children, watcher, lock, roster, unread, next_adding_up: Clock.monotonic() }
 }
 
 pub WorkerProcess is Worker {

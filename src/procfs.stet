@@ -8,7 +8,14 @@ import io
 const negligible_bytes = 2 << 20
 
 // One process, in bytes. `record` is the kernel's high-water mark for `in_ram + file_pages`.
-pub data ProcessMemory { pid: Int, in_ram: Size, swapped: Size, file_pages: Size, record: Size }
+pub data ProcessMemory {
+  pid: Int,
+  in_ram: Size,
+  shmem: Size = 0,  // the part of `in_ram` that isn't anonymous
+  swapped: Size,
+  file_pages: Size,
+  record: Size,
+}
 
 // `total` counts a page once, however many of the processes share it.
 pub data Reading { total: Size, processes: List<ProcessMemory> }
@@ -43,9 +50,11 @@ fn size_field(file: Str, name: Str) -> Size? {
 // Returns none for a thread that is exiting, since its status has no memory in it.
 fn read_task_status(pid: Int, task: Path) -> Status? {
   file = read_entry(task, "status")
+  shmem = try size_field(file, "RssShmem")
   memory = ProcessMemory {
     pid,
-    in_ram: (try size_field(file, "RssAnon")) + (try size_field(file, "RssShmem")),
+    in_ram: (try size_field(file, "RssAnon")) + shmem,
+    shmem,
     swapped: try size_field(file, "VmSwap"),
     file_pages: try size_field(file, "RssFile"),
     record: try size_field(file, "VmHWM"),
@@ -55,9 +64,12 @@ fn read_task_status(pid: Int, task: Path) -> Status? {
   Status { task, memory, parent, address_space_peak: try size_field(file, "VmPeak") }
 }
 
-fn parse_share(rollup: Str) -> Size? {
+// What the process has taken since it was listed is left out, so that a reading's total agrees with
+// its processes. Otherwise the meter would count that again at the next listing.
+fn parse_share(rollup: Str, listed: ProcessMemory) -> Size? {
   in_ram = (try size_field(rollup, "Pss_Anon")) + (try size_field(rollup, "Pss_Shmem"))
-  in_ram + (try size_field(rollup, "SwapPss"))
+  taken = max((try size_field(rollup, "Anonymous")) - (listed.in_ram - listed.shmem), 0)
+  max(in_ram + (try size_field(rollup, "SwapPss")) - taken, 0)
 }
 
 // Returns empty text if the process or thread has ended. A process's name needn't be UTF-8.
@@ -95,10 +107,10 @@ fn children_of(pid: Int) -> List<Int> {
 
 // Returns the process's part of its memory, with each shared page split among its users. The
 // kernel won't say for a process that's exiting, or one that has made itself private.
-fn read_share(pid: Int) -> Size {
-  status = read_status(pid) else return 0
+fn read_share(listed: ProcessMemory) -> Size {
+  status = read_status(listed.pid) else return 0
   rollup = read_entry(status.task, "smaps_rollup") catch _ { "" }
-  parse_share(rollup) else read_status(pid)?.memory.held() else 0
+  parse_share(rollup, listed) else min(read_status(listed.pid)?.memory.held() else 0, listed.held())
 }
 
 // Whether `value` is in the range from `a` to `b`, or within 1% of it.
@@ -117,8 +129,8 @@ fn Status.is_borrowing(self, before: Status) -> Bool {
 
 pub fn parent_of(pid: Int) -> Int? { read_status(pid)?.parent }
 
-// Reads all the processes below `ancestor`. Returns none if there aren't any.
-pub fn read_descendants(ancestor: Int) -> Reading? {
+// Lists the processes below `ancestor`, which is quick however much they hold.
+pub fn list_descendants(ancestor: Int) -> List<ProcessMemory> {
   var found = Map<Int, Status>(), pending = children_of(ancestor)
   while pending.pop() is some(pid) {
     if found.has(pid) { continue }
@@ -128,12 +140,18 @@ pub fn read_descendants(ancestor: Int) -> Reading? {
     found[pid] = status
   }
 
-  processes = found.map((_, status) => status.memory)
+  found.map((_, status) => status.memory)
+}
+
+// Adds up the processes, which may visit every page of each. Returns none if there aren't any.
+pub fn Reading.of(take processes: List<ProcessMemory>) -> Reading? {
   largest = try processes.map(process => process.held()).max()
   sum = processes.sum(process => process.held())
   if sum - largest <= negligible_bytes { return Reading { total: sum, processes } }
-  Reading { total: processes.sum(process => read_share(process.pid)), processes }
+  Reading { total: processes.sum(process => read_share(process)), processes }
 }
+
+pub fn read_descendants(ancestor: Int) -> Reading? { Reading.of(list_descendants(ancestor)) }
 
 fn parse_stat(pid: Int, file: Str) -> ProcessEntry? {
   // The fields follow the name, which is in parentheses and may have any characters.

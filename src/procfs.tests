@@ -34,6 +34,14 @@ test "pages that a forked child shares count once" {
   expect total_mib() == 102
 }
 
+test "what a process takes while the tree is added up is left for the next listing" {
+  put_worker("12 ")
+  put("12/status", status(parent: 11, anonymous: 90, file_pages: 1))
+  put("11/smaps_rollup", rollup(45, others: 45))
+  put("12/smaps_rollup", rollup(45 + 30, others: 45))
+  expect total_mib() == 90
+}
+
 test "a child between vfork and exec doesn't count" {
   put_worker("12 ")
   put("12/status", status(parent: 11, anonymous: 90, swapped: 10))
