@@ -64,6 +64,16 @@ test "a survivor's child is followed into a group of its own" {
   expect survivors() == [13]
 }
 
+test "a survivor's grandchild is found before its parent can exit" {
+  _ = noted_worker()
+  put(13, parent: 12, group: 13)
+  put(14, parent: 13, group: 14)
+  _ = survivors()
+  for pid in [11, 12, 13] { end(pid) }
+  put(14, parent: 1, group: 14)
+  expect survivors() == [14]
+}
+
 test "a stranger with a reused ID isn't a survivor, and nor are its group or its children" {
   _ = noted_worker()
   end(12)
