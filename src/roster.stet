@@ -25,6 +25,11 @@ fn survivors_among(running: [ProcessEntry], members: [ProcessEntry]) -> List<Pro
     }
   }
 
+  // So is every process below one that's found.
+  claim every process in running {
+    if result.any(found => found.pid == process.parent) { result.has(process) }
+  }
+
   claim if members.is_empty() { result.is_empty() }
 
   (alive, others) = (
