@@ -42,9 +42,15 @@ fn survivors_among(running: [ProcessEntry], members: [ProcessEntry]) -> List<Pro
   groups = (members.map(member => member.group) + members.map(member => member.pid)).filter(
     group => not others.any(process => process.pid == group)
   )
-  alive + others.filter(process => {
-    groups.has(process.group) or alive.any(member => member.pid == process.parent)
-  })
+  var found = alive + others.filter(process => groups.has(process.group))
+  loop {
+    children = running.filter(process => {
+      found.any(parent => parent.pid == process.parent) and not found.has(process)
+    })
+
+    if children.is_empty() { return found }
+    found.extend(children)
+  }
 }
 
 pub fn Roster.open(folder: Path) -> Roster {
