@@ -65,6 +65,19 @@ test "a job with no proper answer doesn't hold up the next" {
   })
 }
 
+test "a job is delivered while the worker is still reading the one before it" {
+  with_tool(() => {
+    long_job = job_a.replace("}", `,"data":"` + "x".repeat(1 << 20) + `"}`)
+    write_file("jobs", "{long_job}\n{job_b}\n")
+    refusal: List<ScriptStep> = [say("ready"), :read_until("data"), say("failed a"), say("ready")]
+    rest: List<ScriptStep> = [:sleep(1s), :read_until("mail"), say("done b"), say("ready")]
+    Exec.register("worker", Script { steps: refusal + rest + [:read_to_end] })
+    result = run_command("{run_jobs} --job-timeout 1m worker")
+    expect result.stdout.contains("1 completed, 1 failed, 0 uncertain")
+    expect Exec.stdin_of(0) == "{long_job}\n{job_b}\n"
+  })
+}
+
 test "a worker that answers and is never ready again costs no job" {
   with_tool(() => {
     next_worker([say("done a"), :sleep(each(0s, 1s, 1h))])
