@@ -78,6 +78,28 @@ test "a job is delivered while the worker is still reading the one before it" {
   })
 }
 
+data Reader { is_long: Bool, answers_early: Bool, pauses: Bool }
+type Readers = List<Reader> where 1 <= it.size <= 4
+
+test "each job reaches the worker whole and once, however it's read" (readers: Readers) {
+  with_tool(() => {
+    var lines = "", steps: List<ScriptStep> = [say("ready")]
+    for id, reader in readers {
+      padding = "x".repeat(if reader.is_long { 300_000 } else { 0 })
+      lines.add("\{\"id\":{id},\"type\":\"t\",\"data\":\"{padding}\"}\n")
+      steps.push(:read_until("data"))
+      if not reader.answers_early { steps.push(:read_until("\n")) }
+      steps.extend([say("done {id}"), say("ready")])
+      if reader.pauses { steps.push(:sleep(100ms)) }
+    }
+
+    write_file("jobs", lines)
+    Exec.register("worker", Script { steps: steps + [:read_to_end] })
+    expect run_command("{run_jobs} --job-timeout 2s worker").exit_code == 0
+    expect Exec.calls.size == 1 and Exec.stdin_of(0) == lines
+  })
+}
+
 test "a worker that answers and is never ready again costs no job" {
   with_tool(() => {
     next_worker([say("done a"), :sleep(each(0s, 1s, 1h))])
