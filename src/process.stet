@@ -239,7 +239,9 @@ fn launch(settings: Settings) -> Running {
 
   roster.note([Exec.pid(child)])
   watcher = procfs.parent_of(Exec.pid(child))
-  var children = Children<Int>.new(0)
+
+  // A worker may answer a job before it has read all of it, and the next job then queues behind it.
+  var children = Children<Int>.new(max_queued_bytes: system.no_limit)
   _ = children.add(key, :started(child), stop: exec.StopOptions { grace: settings.grace })
   unread = streams.LineReader.new(system.no_limit)
   Running { children, watcher, lock, roster, unread, next_adding_up: Clock.monotonic() }
@@ -269,8 +271,8 @@ pub WorkerProcess is Worker {
     var meter = running.try_reading().map(reading => Meter.new(reading))
     (running.is_ready, running.job_id, running.answer) = (false, job.id, none)
 
-    // If this isn't delivered, the worker exits without an answer or runs out of time.
-    _ = running.children.send(key, "{job.line}\n")
+    // If its input is closed, the worker exits without an answer or runs out of time.
+    if running.children.send(key, "{job.line}\n") is :full { panic("the queue has no limit") }
     running.wait_until_ready(@settings, edit meter)
 
     last = if running.loss is none { running.try_reading() } else { none }
