@@ -1,7 +1,10 @@
 // These tests run the real main on a simulated machine, where the worker plays a script. The
 // scripts in test/ use real processes and real memory.
 import exec { Script, ScriptStep }
-import server/scenarios { CommandResult, remove_file, run_command, start_command, wait, write_file }
+import sim
+import server/scenarios {
+  CommandResult, HostProcess, remove_file, run_command, start_command, wait, write_file,
+}
 import ./fake_proc
 
 const job_a = `{"id":"a","type":"resize"}`
@@ -143,6 +146,52 @@ test "a job is running while its worker lives, and uncertain once the wrapper is
     second = run_command("run --state state --limit 1G --json worker")
     expect second.exit_code == 1 and second.stdout.contains(`"type":"mail","status":"completed"`)
     expect run_command("report --state state --json") == CommandResult { stdout: second.stdout }
+  })
+}
+
+// Leaves a journal, and a lock file too if the run has a job.
+fn run_earlier(has_job: Bool) {
+  if has_job { next_worker_does("z") }
+  write_file("earlier", if has_job { `{"id":"z","type":"mail"}` } else { "" })
+  expect run_command("run --state state --limit 1G --jobs earlier worker").exit_code == 0
+}
+
+// Starts a run whose two jobs take a second each, and a worker each.
+fn start_two_workers() -> HostProcess {
+  for id in ["a", "b"] { next_worker([:sleep(1s), say("done {id}")]) }
+  start_command("{run_jobs} --ready-timeout 200ms worker")
+}
+
+// Prints a report, and runs `meanwhile` just before each of its file operations in turn.
+fn held_up_report(meanwhile: concurrent fn()) -> Text {
+  operation = each(1..=30)
+  (result, pause) = sim.pause_at_file_operation(
+    operation,
+    1h,
+    () => run_command("report --state state"),
+    _ => meanwhile(),
+  )
+  if operation == 30 { expect pause is none }  // So no operation was left out.
+  expect result.exit_code == 0
+  result.stdout
+}
+
+test "a report that's held up doesn't keep a worker from starting" {
+  with_tool(() => {
+    run_earlier(has_job: true)
+    _ = held_up_report(() => { expect start_two_workers().wait_for_exit(1m) == 0 })
+  })
+}
+
+test "a report that's held up doesn't call the first worker's job uncertain" {
+  with_tool(() => {
+    run_earlier(has_job: false)
+    printed = held_up_report(() => {
+      _ = start_two_workers()
+      wait(500ms)
+    })
+
+    expect printed.contains(" 0 uncertain")
   })
 }
 
