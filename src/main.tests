@@ -162,36 +162,54 @@ fn start_two_workers() -> HostProcess {
   start_command("{run_jobs} --ready-timeout 200ms worker")
 }
 
-// Prints a report, and runs `meanwhile` just before each of its file operations in turn.
-fn held_up_report(meanwhile: concurrent fn()) -> Text {
-  operation = each(1..=30)
+// Prints a report, and runs `meanwhile` just before each of its file operations in turn. Also
+// returns the run that `meanwhile` gave, if the report had that many operations.
+fn held_up_report(meanwhile: concurrent fn() -> HostProcess) -> (Text, HostProcess?) {
+  operation = each(1..=40)
   (result, pause) = sim.pause_at_file_operation(
     operation,
     1h,
     () => run_command("report --state state"),
     _ => meanwhile(),
   )
-  if operation == 30 { expect pause is none }  // So no operation was left out.
+  if operation == 40 { expect pause is none }  // So no operation was left out.
   expect result.exit_code == 0
-  result.stdout
+  (result.stdout, pause)
 }
 
-test "a report that's held up doesn't keep a worker from starting" {
+test "however a report and a run interleave, the run succeeds and no job is called uncertain" {
   with_tool(() => {
-    run_earlier(has_job: true)
-    _ = held_up_report(() => { expect start_two_workers().wait_for_exit(1m) == 0 })
-  })
-}
-
-test "a report that's held up doesn't call the first worker's job uncertain" {
-  with_tool(() => {
-    run_earlier(has_job: false)
-    printed = held_up_report(() => {
-      _ = start_two_workers()
-      wait(500ms)
+    run_earlier(has_job: each(false, true))
+    early = if each(false, true) { start_two_workers() } else { none }
+    wait(500ms)
+    lapse = each(500ms, 1s, 1500ms, 3s)
+    (printed, wrapper) = held_up_report(() => {
+      wrapper = early else start_two_workers()
+      wait(lapse)
+      wrapper
     })
 
     expect printed.contains(" 0 uncertain")
+    if wrapper is some(started) { expect started.wait_for_exit(1m) == 0 }
+  })
+}
+
+test "however a report and the next run interleave, a job that was cut off stays uncertain" {
+  with_tool(() => {
+    next_worker([:sleep(1h)])
+    first = start_command("{run_jobs} worker")
+    wait(500ms)
+    first.signal(:kill)
+    wait(500ms)
+    next_worker([:sleep(1s), say("done b")])
+    lapse = each(0s, 500ms, 3s)
+    (printed, _) = held_up_report(() => {
+      wrapper = start_command("{run_jobs} worker")
+      wait(lapse)
+      wrapper
+    })
+
+    expect printed.contains(" 1 uncertain") and printed.contains("a    resize  uncertain")
   })
 }
 
