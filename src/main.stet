@@ -155,14 +155,25 @@ fn run(command: Command, options: RunOptions) -> u8 {
   if endings.all(ending => ending.outcome is :completed) { 0 } else { some_job_went_wrong }
 }
 
-fn show_report(options: ReportOptions) -> u8 {
-  folder = options.state.path()
-  found = worker_lock.while_checking(folder, is_worker_alive => {
-    // A run that's starting rewrites the journal, which is then busy for a moment.
-    Report.of(backoff.retry(() => journal.read(folder)), is_worker_alive)
-  })
+// A job's ending is saved before its worker's lock is let go. So a job was only cut off if it had
+// no ending both before and after a moment when there was no worker.
+fn read_report(folder: Path) -> Report {
+  var endings_before: Size? = none
+  loop {
+    is_worker_alive = worker_lock.is_held(folder)
 
-  print_report(found, options.json)
+    // A run that's starting rewrites the journal, which is then busy for a moment.
+    found = backoff.retry(() => journal.read(folder))
+    if is_worker_alive or not found.is_handed_over or endings_before == found.endings.size {
+      return Report.of(found, is_worker_alive)
+    }
+
+    endings_before = found.endings.size
+  }
+}
+
+fn show_report(options: ReportOptions) -> u8 {
+  print_report(read_report(options.state.path()), options.json)
   0
 }
 

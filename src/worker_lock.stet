@@ -13,9 +13,9 @@ pub fn acquire(folder: Path, wait: Duration) -> io.File? {
   file
 }
 
-// Tells `look` whether there's a worker. If there isn't, none can start until `look` returns.
-pub fn while_checking<R: Owned, E>(folder: Path, look: fn(Bool) -> R fails E) -> R {
-  file = io.open(path_in(folder)) catch io.Error { reason: :missing, .. } { return look(false) }
-  file.lock(0s, shared: true) catch io.Error { reason: :busy, .. } { return look(true) }
-  look(false)
+// Whether there's a worker at this moment.
+pub fn is_held(folder: Path) -> Bool {
+  file = io.open(path_in(folder)) catch io.Error { reason: :missing, .. } { return false }
+  file.lock(0s, shared: true) catch io.Error { reason: :busy, .. } { return true }
+  false
 }
