@@ -1,5 +1,6 @@
 #!/usr/bin/env python3
 """Tests stopping, crashing and overlapping, with real processes and signals."""
+import fcntl
 import signal
 import sys
 
@@ -65,6 +66,44 @@ def ctrl_c_lets_the_job_finish():
     equal(events(), ["start", "begin 0", "end 0", "exit"])
     with open("output") as output:
         assert "1 completed, 0 failed, 0 uncertain, 1 waiting" in output.read()
+
+
+def start_one_job(worker=WORKER):
+    with open("errors", "w") as errors:
+        return start([{"type": "t"}], "--limit", "1G", "--grace", "500ms", worker=worker, stderr=errors)
+
+
+def expect_two_signals_to_end(wrapper):
+    """The run has to end well before its --ready-timeout of a minute."""
+    try:
+        wrapper.terminate()
+        wait_until(lambda: "signal again" in open("errors").read(), "the first signal wasn't heard")
+        time.sleep(0.3)
+        wrapper.terminate()
+        equal(wrapper.wait(timeout=20), -signal.SIGTERM)
+    finally:
+        wrapper.kill()
+    with open("output") as output:
+        assert "1 job: " in output.read()
+
+
+def has_open(process, name):
+    folder = f"/proc/{process.pid}/fd"
+    try:
+        return any(os.readlink(f"{folder}/{fd}").endswith(name) for fd in os.listdir(folder))
+    except FileNotFoundError:  # It has just closed one.
+        return False
+
+
+@case
+def a_second_signal_ends_the_wait_for_the_lock():
+    os.mkdir("state", 0o700)
+    with open("state/worker.lock", "w") as lock:
+        fcntl.flock(lock, fcntl.LOCK_EX)
+        wrapper = start_one_job()
+        wait_until(lambda: has_open(wrapper, "worker.lock"), "the run didn't open the lock")
+        expect_two_signals_to_end(wrapper)
+    equal(statuses(), ["waiting"])
 
 
 @case

@@ -65,11 +65,15 @@ def events():
         return [line.strip().split(" ", 1)[1] for line in file]
 
 
-def wait_for(event):
+def wait_until(is_done, complaint):
     deadline = time.monotonic() + 60
-    while event not in events():
-        assert time.monotonic() < deadline, f"no worker noted {event}"
+    while not is_done():
+        assert time.monotonic() < deadline, complaint
         time.sleep(0.01)
+
+
+def wait_for(event):
+    wait_until(lambda: event in events(), f"no worker noted {event}")
 
 
 def equal(actual, expected):
