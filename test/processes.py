@@ -106,6 +106,20 @@ def a_second_signal_ends_the_wait_for_the_lock():
     equal(statuses(), ["waiting"])
 
 
+STEPS = ["echo @retire ready; read job", "echo @retire done 0", "echo @retire ready; read job"]
+
+
+# The worker hangs before it's ready, in its job, as it cleans up, or when it's told to exit.
+@case_for_each(enumerate(["waiting", "uncertain", "completed", "completed"]))
+def a_second_signal_ends_each_wait_for_the_worker(stage):
+    steps_done, status = stage
+    script = ["trap '' TERM", *STEPS[:steps_done], "echo $$ stuck > events", "sleep 120"]
+    wrapper = start_one_job(["sh", "-c", "; ".join(script)])
+    wait_for("stuck")
+    expect_two_signals_to_end(wrapper)
+    equal(statuses(), [status])
+
+
 @case
 def a_stuck_job_times_out():
     jobs = [{"type": "t", "daemon": True, "sleep": 120}, {"type": "t"}]
