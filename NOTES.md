@@ -28,7 +28,7 @@
 - A worker that says that it's ready without having answered is replaced, and its job is uncertain. An answer for another id is logged and ignored.
 - A worker is retired by closing its input. SIGTERM follows after `--grace`, and SIGKILL after as long again. Whatever it started is killed when it exits.
 - The worker inherits a lock as descriptor 100, and its processes are listed in the state folder, in worker.processes.
-- If the process that watches the worker (stet-exec) is killed, the job is uncertain, and what's left of the worker is waited for and isn't killed. That's any process that has the lock, is listed, shares a listed one's process group, or descends from one that does either. After `--ready-timeout` the run exits with 3, and so does each later run until they're gone. A second signal ends the wait for listed processes.
+- If the process that watches the worker (stet-exec) is killed, the job is uncertain, and what's left of the worker is waited for and isn't killed. That's any process that has the lock, is listed, shares a listed one's process group, or descends from one that does either. After `--ready-timeout` the run exits with 3, and so does each later run until they're gone. A second signal ends the wait.
 - A second run on a state folder that's in use exits with 3.
 - Signals within 250 ms of the first count as one. A run that got a signal prints its report, and then ends by that signal.
 - The report covers everything in the state folder, which is never trimmed. The exit code covers only this run's jobs, and one that a crash left uncertain.

@@ -193,16 +193,19 @@ pub type WorkerProcess { settings: Settings, running: Running? = none }
 
 pub fn WorkerProcess.new(take settings: Settings) -> WorkerProcess { WorkerProcess { settings } }
 
+// Sleeps for a moment in a wait for a worker to go. Returns false if it's time to give up.
+fn keep_waiting(deadline: MonotonicTime) -> Bool {
+  Clock.monotonic() < deadline
+    and Shutdown.urgency() is not :now
+    and tasks.sleep(survivor_interval) is :woke
+}
+
 // Returns the IDs of a worker's processes that are still running after `time`.
 fn wait_for_survivors(edit roster: Roster, time: Duration) -> List<Int> {
   deadline = Clock.monotonic() + time
   loop {
     left = roster.find_survivors()
-    if left.is_empty() or Clock.monotonic() >= deadline or Shutdown.urgency() is :now {
-      return left
-    }
-
-    if tasks.sleep(survivor_interval) is not :woke { return left }
+    if left.is_empty() or not keep_waiting(deadline) { return left }
   }
 }
 
@@ -214,7 +217,8 @@ fn launch(settings: Settings) -> Running {
       and left.is_empty()
   }
 
-  lock = worker_lock.acquire(settings.state_folder, settings.ready_timeout)
+  deadline = Clock.monotonic() + settings.ready_timeout
+  lock = worker_lock.acquire(settings.state_folder, () => keep_waiting(deadline))
     else fail error.other("an earlier worker is still running")
   var roster = Roster.open(settings.state_folder)
   if wait_for_survivors(edit roster, settings.ready_timeout).first() is some(pid) {

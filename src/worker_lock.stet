@@ -6,11 +6,17 @@ import io
 
 fn path_in(folder: Path) -> Path { "{folder}/worker.lock" }
 
-// Returns none if an earlier worker still has the lock after `wait`.
-pub fn acquire(folder: Path, wait: Duration) -> io.File? {
+// Returns none if an earlier worker still has the lock when `keep_waiting` returns false.
+pub fn acquire(folder: Path, keep_waiting: fn() -> Bool) -> io.File? {
   file = io.open_to_write(path_in(folder), durable: false)
-  file.lock(wait) catch io.Error { reason: :busy, .. } { return none }
-  file
+  loop {
+    file.lock(0s) catch io.Error { reason: :busy, .. } {
+      if keep_waiting() { continue }
+      return none
+    }
+
+    return file
+  }
 }
 
 // Whether there's a worker at this moment.
