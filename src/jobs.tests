@@ -37,3 +37,7 @@ test "a damaged line is refused, or gives a job on one line" (at: u8, byte: u8) 
   jobs = parse(line.utf8_lossy()) catch _ { return }
   expect jobs.size == 1 and not jobs[0].line.has('\n') and not jobs[0].line.has('\r')
 }
+
+test "an unsigned 64-bit number is an id" {
+  expect parse(`{"id":18446744073709551615,"type":"t"}`)[0].id == "18446744073709551615"
+}
