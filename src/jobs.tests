@@ -41,3 +41,13 @@ test "a damaged line is refused, or gives a job on one line" (at: u8, byte: u8) 
 test "an unsigned 64-bit number is an id" {
   expect parse(`{"id":18446744073709551615,"type":"t"}`)[0].id == "18446744073709551615"
 }
+
+test "a whole number of any size is an id, as it's written" (high: Int, low: u64) {
+  number = if high == 0 { "{low}" } else { "{high}{low}" }
+  expect parse("\{\"id\":{number},\"type\":\"t\"}")[0].id == number
+  fraction = each(".5", "e-99")
+  expect parse("\{\"id\":{number}{fraction},\"type\":\"t\"}") fails InvalidLine {
+    problem: :bad_id,
+    ..,
+  }
+}
