@@ -27,11 +27,11 @@ fn parse_job(line: Str) -> Job {
   document = json.parse(line) catch _ { fail Problem.not_json }
   if not line.starts_with("\{") { fail Problem.not_json }
 
-  field = document.at("id")
-  word: Text = if field.as_int() is some(number) {
-    "{number}"
-  } else {
-    field.as_text() else fail Problem.bad_id
+  word = match document.at("id").value() {
+    :text(text) => text
+    :number("-0") => "0"
+    :number(number) if number.trim_prefix("-").bytes.all(byte => byte.is_digit()) => number
+    else => fail Problem.bad_id
   }
 
   id = JobId.of(word) else fail Problem.bad_id

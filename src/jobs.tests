@@ -51,3 +51,5 @@ test "a whole number of any size is an id, as it's written" (high: Int, low: u64
     ..,
   }
 }
+
+expect parse(`{"id":-0,"type":"t"}`)[0].id == "0"
