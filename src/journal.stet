@@ -106,6 +106,13 @@ pub fn Journal.enqueue(edit self, jobs: [Job]) {
     }
   }
 
+  // It's only refused if an id really was used for a different job.
+  claim if fails ReusedId(_) {
+    any job in jobs {
+      any known in old @ledger.jobs { known.id == job.id and known != job }
+    }
+  }
+
   claim (old @ledger.jobs).is_prefix_of(@ledger.jobs)
   claim every job in @ledger.jobs[old @ledger.jobs.size..] { succeeds and jobs.has(job) }
   claim @ledger.endings == old @ledger.endings

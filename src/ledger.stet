@@ -47,7 +47,7 @@ pub type Ledger {
   claim @endings.size + (if @is_handed_over { 1 } else { 0 }) <= @jobs.size
   // Each id has one position, so no two jobs have the same id.
   claim every at, job in @jobs { @positions.get(job.id) == at }
-  claim every _, at in @positions { at < @jobs.size }
+  claim every id, at in @positions { at < @jobs.size and @jobs[at].id == id }
   claim @history.samples == samples_of(@jobs, @endings)
 
 pub fn Ledger.new() -> Ledger {

@@ -1,6 +1,7 @@
 // retire run --state FOLDER --limit SIZE [--jobs FILE] WORKER [ARGUMENT...]
 // retire report --state FOLDER
 import backoff
+import children
 import cli
 import exec
 import io
@@ -72,6 +73,7 @@ MemoryLimit is FromText {
 claim never uses Worker.start except [supervisor.run]
 claim never uses Worker.run except [supervisor.run]
 claim never uses Worker.stop except [supervisor.run]
+claim never uses children.Children.send except [process.WorkerProcess.run]
 claim never uses exec.start except [process.launch]
 claim never uses ledger.Ledger.apply except [Journal.record, journal.replay]
 claim never uses Journal.record except [Journal.open, Journal.enqueue, supervisor.run]

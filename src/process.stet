@@ -142,8 +142,19 @@ fn Running.measure(edit self, take processes: List<ProcessMemory>, edit meter: M
   }
 }
 
+fn has_lasted(since: MonotonicTime, now: MonotonicTime, time: Duration) -> Bool {
+  now - since >= time
+}
+
 // Listens until the worker is ready or lost, and samples its memory meanwhile.
 fn Running.wait_until_ready(edit self, settings: Settings, edit meter: Meter?) {
+  // A job is only interrupted by a second signal, or by the timeout that the user set for jobs.
+  claim before Running.give_up(running, _, _) {
+    running.job_id is none
+      or last Shutdown.urgency returned :now
+      or (last has_lasted(_, _, time) returned true and time == settings.job_timeout)
+  }
+
   var since = Clock.monotonic(), next_sample = since + sample_interval
   while not @is_ready and @loss is none {
     is_working = @job_id is not none
@@ -159,10 +170,10 @@ fn Running.wait_until_ready(edit self, settings: Settings, edit meter: Meter?) {
     if Shutdown.urgency() is :now {
       @give_up(:interrupted, "the run was interrupted")
     } else if @job_id is not none {
-      if now - since >= settings.job_timeout {
+      if has_lasted(since, now, settings.job_timeout) {
         @give_up(:timed_out, "the job took over {settings.job_timeout}")
       }
-    } else if now - since >= settings.ready_timeout {
+    } else if has_lasted(since, now, settings.ready_timeout) {
       @give_up(
         :timed_out,
         "the worker didn't say \"@retire ready\" within {settings.ready_timeout}",
@@ -271,6 +282,10 @@ pub WorkerProcess is Worker {
   }
 
   fn run(edit self, job: Job) -> Worker.run {
+    // The worker is sent this job's line, once.
+    claim Children.send.calls.size == 1
+    claim before Children.send(_, _, sent) { sent == job.line.bytes + ['\n'] }
+
     edit running = @running else panic("a worker has been started")
     var meter = running.try_reading().map(reading => Meter.new(reading))
     (running.is_ready, running.job_id, running.answer) = (false, job.id, none)

@@ -25,7 +25,12 @@ spec fn is_over(journal: Journal) -> Bool {
   journal.ledger.endings.size == journal.ledger.jobs.size
 }
 
-fn is_asked_to_stop() -> Bool { Shutdown.urgency() is not :carry_on }
+fn is_asked_to_stop() -> Bool {
+  // The claims that every job ends make an exception for this, so it has to mean a real request.
+  claim last Shutdown.urgency returned urgency and result == (urgency is :after_job | :now)
+
+  Shutdown.urgency() is not :carry_on
+}
 
 fn lost_contact() -> Loss {
   Loss { reason: :worker_died, detail: "contact with it was lost" }
