@@ -124,6 +124,7 @@ pub fn History.estimate(self, kind: Str) -> Estimate {
   // An estimate is never made up: some job has really needed that much.
   claim result.expected == 0 or any sample in @samples { sample.growth == result.expected }
 
+  // The same fact is needed of all jobs, for the guess, and of this type's.
   proof covers_the_latest(@samples)
   proof covers_the_latest(of_kind(@samples, kind))
   guess = @all_kinds.largest()
